@@ -1,0 +1,95 @@
+// Picks growing sizes within a budget, and runs the user's code at each.
+
+part of growth
+
+// Which sizes a check may try, and how many steps it may spend on all of them together. A run's
+// cost isn't known until it's over, so the last one may overspend.
+pub data Plan { first_size: Count = 1, max_size: Count = 1 << 20, budget: Count = 10_000_000 }
+  where first_size <= max_size and budget >= 1
+
+// With `growing`, each size is up to a quarter larger than the one before.
+pub type Spacing = growing | every_size
+
+// The user's function returned a count below zero.
+pub data NegativeCount { size: Count, steps: Int }
+
+NegativeCount is Shown {
+  fn text(self) -> LogLine {
+    "the run at size {@size} counted {@steps} steps, which is below zero"
+  }
+}
+
+// Runs the user's code at growing sizes, until the budget is spent, the plan's largest size has
+// been tried, or `is_final` accepts a sample.
+fn measure<E>(
+  plan: Plan,
+  spacing: Spacing,
+  run: fn(Int) -> Int fails E,
+  is_final: pure fn(Sample) -> Bool,
+) -> List<Sample> fails E | NegativeCount {
+  claim if succeeds { follows_plan(result, plan) }
+  claim if succeeds {
+    every i in 0..result.size - 1 { not is_final(result[i]) }
+  }
+
+  claim if succeeds {
+    is_final(result[result.size - 1]) or uses_up_plan(result, plan)
+  }
+
+  claim if succeeds and spacing is :every_size {
+    every i, sample in result { sample.size == plan.first_size + i }
+  }
+
+  // Every run is in the result.
+  claim if succeeds { run_once.calls.size == result.size }
+
+  var samples = List<Sample>(), size = plan.first_size, budget_left: Int = plan.budget
+  var stride = max(size / 4, 1), highest = 0
+  loop {
+    sample = run_once(size, run)
+    samples.push(sample)
+    if sample.steps >= budget_left or size == plan.max_size or is_final(sample) { return samples }
+
+    budget_left -= sample.steps
+    stride = match spacing {
+      :growing => next_stride(stride, sample, highest)
+      :every_size => 1
+    }
+
+    highest = max(highest, sample.steps)
+    size += min(stride, plan.max_size - size)
+  }
+}
+
+// All calls of the user's function go through here, so that claims can count them.
+fn run_once<E>(size: Count, run: fn(Int) -> Int fails E) -> Sample fails E | NegativeCount {
+  steps = run(size)
+  if steps < 0 { fail NegativeCount { size, steps } }
+  Sample { size, steps }
+}
+
+// The stride shrinks when the count soars past the highest so far. Otherwise exponential code would
+// leap from a run that's well within the budget to one that costs it many times over.
+fn next_stride(stride: Count, latest: Sample, highest: Count) -> Count {
+  claim result >= 1
+
+  is_soaring = highest > 0 and latest.steps / 3 > highest
+  max(if is_soaring { stride / 2 } else { min(stride, latest.size / 8) * 2 }, 1)
+}
+
+// The sizes rise from the plan's first, stay within it, and were each tried with budget to spare.
+pub spec fn follows_plan(samples: [Sample], plan: Plan) -> Bool {
+  samples.size >= 1
+    and samples[0].size == plan.first_size
+    and (every sample in samples { plan.first_size <= sample.size <= plan.max_size })
+    and (every i in 1..samples.size { samples[i - 1].size < samples[i].size })
+    and every i in 0..samples.size { total_steps(samples[..i]) < plan.budget }
+}
+
+// The plan allows no further run.
+pub spec fn uses_up_plan(samples: [Sample], plan: Plan) -> Bool {
+  total_steps(samples) >= plan.budget
+    or (samples.last() is some(last) and last.size == plan.max_size)
+}
+
+pub spec fn total_steps(samples: [Sample]) -> Int { samples.sum(sample => sample.steps) }

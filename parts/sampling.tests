@@ -1,0 +1,53 @@
+fn sample_all(plan: Plan, run: fn(Int) -> Int) -> List<Sample> {
+  measure(plan, :growing, run, _ => false)
+}
+
+test "sizes grow from the plan's first to its largest" {
+  sizes = sample_all(Plan { max_size: 50 }, n => n).map(sample => sample.size)
+  expect sizes == [1, 2, 3, 4, 5, 6, 7, 8, 10, 12, 14, 16, 20, 24, 30, 36, 44, 50]
+}
+
+test "a budget that's spent to the last step allows no further run" {
+  expect sample_all(Plan { budget: 30 }, _ => 10).size == 3
+  expect sample_all(Plan { budget: 31 }, _ => 10).size == 4
+}
+
+test "the code is run just while there's budget left" (plan: Plan, costs: List<Count>) {
+  var runs = List<Sample>(), spent: i128 = 0
+  samples = sample_all(plan, size => {
+    expect spent < plan.budget and plan.first_size <= size <= plan.max_size
+    steps = costs.get(runs.size) else 0
+    runs.push(Sample { size, steps })
+    spent += steps
+    steps
+  })
+
+  expect samples == runs
+  expect spent >= plan.budget or runs.last()?.size == plan.max_size
+}
+
+test "exponential code doesn't overspend many times over" {
+  budget = each(1_000, 50_000, 10_000_000, 1_000_000_000_000)
+  samples = sample_all(Plan { budget }, n => 1 << n)
+  expect budget <= samples.sum(sample => sample.steps) <= 4 * budget
+}
+
+test "code that counts nothing still ends, even at the largest size" {
+  samples = sample_all(Plan { first_size: 0, max_size: Int.max_value() }, _ => 0)
+  expect samples.size < 250 and samples.last()?.size == Int.max_value()
+}
+
+test "a negative count is refused" {
+  expect sample_all(Plan {}, n => 2 - n) fails NegativeCount { size: 3, steps: -1 }
+}
+
+data Broken { size: Int }
+
+test "the user's own failure passes through" {
+  expect measure(
+    Plan {},
+    :growing,
+    size => if size < 5 { 1 } else { fail Broken { size } },
+    _ => false,
+  ) fails Broken { size: 5 }
+}
