@@ -3,7 +3,9 @@
 
 pub module
 
-part parts/sampling
+import big { Integer }
+
+part parts/sampling, parts/bounds
 
 must only panic explicitly
 

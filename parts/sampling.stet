@@ -77,6 +77,14 @@ fn next_stride(stride: Count, latest: Sample, highest: Count) -> Count {
   max(if is_soaring { stride / 2 } else { min(stride, latest.size / 8) * 2 }, 1)
 }
 
+fn describe_sizes(samples: [Sample]) -> Text {
+  match samples {
+    [] => "no sizes"
+    [only] => "size {only.size}"
+    [first, .., last] => "{samples.size} sizes from {first.size} to {last.size}"
+  }
+}
+
 // The sizes rise from the plan's first, stay within it, and were each tried with budget to spare.
 pub spec fn follows_plan(samples: [Sample], plan: Plan) -> Bool {
   samples.size >= 1

@@ -1,0 +1,141 @@
+// Explicit bounds, which are checked in exact integers.
+
+part of growth
+
+// The most steps that are allowed at a size n. Each field multiplies one term, and their sum is
+// divided by `divisor`, so n(n - 1)/2 is `Bound { quadratic: 1, linear: -1, divisor: 2 }`.
+// Logarithms are in base 2, and that of 0 counts as 0. They and square roots are rounded up.
+pub data Bound {
+  constant: Int = 0,
+  logarithmic: Int = 0,
+  square_root: Int = 0,
+  linear: Int = 0,
+  linearithmic: Int = 0,  // This multiplies n log n.
+  quadratic: Int = 0,
+  cubic: Int = 0,
+  divisor: Int = 1,
+} where divisor >= 1
+
+// The most whole steps that the bound allows at this size. That may be below zero.
+pub fn Bound.limit(self, size: Count) -> Integer {
+  claim is_quotient(result.value(), @exact_sum(size), @divisor)
+
+  divide_down(@sum(size), @divisor)
+}
+
+// The sum of the terms, before it's divided.
+fn Bound.sum(self, size: Count) -> Integer {
+  claim result.value() == @exact_sum(size)
+
+  log = log2_up(size)
+  Integer.from_int(@cubic)
+    .mul_int(size)
+    .add_int(@quadratic)
+    .mul_int(size)
+    .add_int(@linear)
+    .add(Integer.from_int(@linearithmic).mul_int(log))
+    .mul_int(size)
+    .add(Integer.from_int(@square_root).mul_int(square_root_up(size)))
+    .add(Integer.from_int(@logarithmic).mul_int(log))
+    .add_int(@constant)
+}
+
+fn log2_up(n: Count) -> Int {
+  claim 0 <= result <= 63 and (1 << result) >= n
+  claim result == 0 or (1 << (result - 1)) < n
+
+  if n == 0 { 0 } else { (n - 1).bit_width() }
+}
+
+fn square_root_up(n: Count) -> Int {
+  claim result >= 0 and result * result >= n
+  claim result == 0 or (result - 1) * (result - 1) < n
+
+  if n == 0 { 0 } else { (n - 1).isqrt() + 1 }
+}
+
+fn divide_down(dividend: Integer, divisor: Int) -> Integer {
+  require divisor >= 1
+
+  claim is_quotient(result.value(), dividend.value(), divisor)
+
+  division = dividend.div_rem_floor(Integer.from_int(divisor)) else panic("the divisor is positive")
+  division.quotient
+}
+
+// A run that took more steps than its bound allows.
+pub data Violation { size: Count, steps: Count, limit: Integer }
+
+// The samples are in the order that they were measured, and a violation is always the last of them.
+pub data BoundReport { violation: Violation?, samples: List<Sample> }
+
+pub fn BoundReport.holds(self) -> Bool { @violation is none }
+
+pub BoundReport is Shown {
+  fn text(self) -> Text {
+    if @violation is some(found) {
+      return "the bound breaks at size {found.size}: {found.steps.with_noun("step")}, where the limit is {found.limit}"
+    }
+
+    "the bound holds at {describe_sizes(@samples)}"
+  }
+}
+
+// Calls `run` at growing sizes, and stops at the first whose count of steps is over the bound.
+// Sizes that weren't tried aren't judged, so use `:every_size` to find the very smallest violation.
+pub fn check_bound<E>(
+  bound: Bound,
+  run: fn(Int) -> Int fails E,
+  plan: Plan = Plan {},
+  spacing: Spacing = :growing,
+) -> BoundReport fails E | NegativeCount {
+  claim if succeeds { follows_plan(result.samples, plan) }
+  claim if succeeds { run_once.calls.size == result.samples.size }
+  claim if succeeds and result.violation is none { uses_up_plan(result.samples, plan) }
+  claim if succeeds {
+    result.holds() == every sample in result.samples { bound.allows(sample) }
+  }
+
+  claim if succeeds and result.violation is some(found) {
+    result.samples.last() is some(last)
+      and found.size == last.size
+      and found.steps == last.steps
+      and is_quotient(found.limit.value(), bound.exact_sum(last.size), bound.divisor)
+      and every i in 0..result.samples.size - 1 { bound.allows(result.samples[i]) }
+  }
+
+  claim if succeeds and spacing is :every_size {
+    every i, sample in result.samples { sample.size == plan.first_size + i }
+  }
+
+  samples = measure(plan, spacing, run, sample => bound.violation(sample) is not none)
+  BoundReport { violation: bound.violation(samples[samples.size - 1]), samples }
+}
+
+fn Bound.violation(self, sample: Sample) -> Violation? {
+  claim (result is none) == @allows(sample)
+
+  limit = @limit(sample.size)
+  if Integer.from_int(sample.steps).compare(limit) <= 0 { return none }
+  Violation { size: sample.size, steps: sample.steps, limit }
+}
+
+// What a bound means, in arithmetic that has no limit and does no division.
+pub spec fn Bound.allows(self, sample: Sample) -> Bool {
+  sample.steps * @divisor <= @exact_sum(sample.size)
+}
+
+pub spec fn Bound.exact_sum(self, n: Count) -> Int {
+  @constant
+    + @logarithmic * log2_up(n)
+    + @square_root * square_root_up(n)
+    + @linear * n
+    + @linearithmic * n * log2_up(n)
+    + @quadratic * n * n
+    + @cubic * n * n * n
+}
+
+// Whether `quotient` is the result of the division, rounded down.
+pub spec fn is_quotient(quotient: Int, dividend: Int, divisor: Int) -> Bool {
+  quotient * divisor <= dividend < (quotient + 1) * divisor
+}
