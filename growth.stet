@@ -5,7 +5,7 @@ pub module
 
 import big { Integer }
 
-part parts/sampling, parts/bounds
+part parts/sampling, parts/bounds, parts/amortized
 
 must only panic explicitly
 
