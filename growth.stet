@@ -5,7 +5,7 @@ pub module
 
 import big { Integer }
 
-part parts/sampling, parts/bounds, parts/amortized
+part parts/sampling, parts/bounds, parts/amortized, parts/curves
 
 must only panic explicitly
 

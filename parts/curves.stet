@@ -1,0 +1,128 @@
+// Measures how well each growth curve fits some samples.
+//
+// If the counts follow a curve, their ratio to it stays level as the size grows. So a curve is
+// scored by the slope of that ratio on a log-log plot, which constant factors don't affect.
+
+part of growth
+
+// The candidate curves, from the flattest to the steepest. An exponential may have any base, and
+// also stands for whatever is steeper still.
+pub table Growth | formula: Str {
+  constant       | "1"
+  logarithmic    | "log n"
+  square_root    | "sqrt n"
+  linear         | "n"
+  linearithmic   | "n log n"
+  quadratic      | "n^2"
+  cubic          | "n^3"
+  exponential    | "c^n"
+}
+
+pub Growth is Shown {
+  fn text(self) -> Text { "O({@formula})" }
+}
+
+// A slope on a log-log plot, in ten-thousandths. So 10_000 is one more factor of n.
+type Slope = Int where -steepest_slope <= it <= steepest_slope
+
+const slope_scale = 10_000.0
+
+// Only an exponential that's hopelessly wrong gets this far, and it needs no finer score.
+const steepest_slope = 1_000_000_000
+
+// How the counts move against a curve. The `drift` is above 0 if they grow faster, and `noise` is
+// its standard error. If they're erratic, they're typically off by more than a factor of 2 even
+// after allowing for the drift.
+type Fit { growth: Growth, drift: Slope, noise: Slope, is_erratic: Bool }
+
+// A sample on a log-log plot.
+type Point { size: Count, log_size: F64, log_steps: F64 }
+
+// Fewer points than this say too little about their own noise.
+const fewest_points = 6
+
+// Returns the samples that say most about growth, which are those from the square root of the
+// largest size on. Below that, lower-order terms would drown out the leading one.
+fn plot(samples: [Sample]) -> List<Point> {
+  largest = samples.last() else return []
+  large = samples.filter(sample => sample.size >= max(largest.size.isqrt(), 2))
+  overhead = fixed_overhead(samples[0], large)
+
+  // A count of 0 has no logarithm, so it's plotted as 1.
+  large.map(sample => Point {
+    size: sample.size,
+    log_size: F64(sample.size).ln(),
+    log_steps: F64(max(sample.steps - overhead, 1)).ln(),
+  })
+}
+
+// The cost of a tiny input is nearly all setup, which would make `10_000 + n` look flatter than n.
+// It's left in unless the counts have risen well above it, or mere jitter would look like growth.
+fn fixed_overhead(first: Sample, large: [Sample]) -> Count {
+  has_risen = large.all(sample => sample.steps - first.steps > first.steps / 2)
+  if first.size <= 4 and has_risen { first.steps } else { 0 }
+}
+
+// Whether there are enough points, over a wide enough range of sizes, to compare curves.
+fn can_fit(points: [Point]) -> Bool {
+  points.size >= fewest_points and points[points.size - 1].size / 2 >= points[0].size
+}
+
+// Fits a straight line, by least squares, to the counts' ratio to the curve.
+fn fit(growth: Growth, points: [Point]) -> Fit {
+  require points.size >= 3
+
+  ratios = log_ratios(growth, points)
+  count = F64(points.size)
+  mean_log_size = points.sum(point => point.log_size) / count
+  mean_ratio = ratios.sum() / count
+  centered = List.filled_by(points.size, i => {
+    (points[i].log_size - mean_log_size, ratios[i] - mean_ratio)
+  })
+
+  spread = centered.sum(((x, _)) => x * x)
+  slope = centered.sum(((x, y)) => x * y) / spread
+  variance = centered.sum(((x, y)) => (y - slope * x).powi(2)) / (count - 2.0)
+  Fit {
+    growth,
+    drift: to_slope(slope),
+    noise: to_slope((variance / spread).sqrt()),
+    is_erratic: variance.sqrt().exp() > 2.0,
+  }
+}
+
+// The logarithm of each count's ratio to the curve.
+fn log_ratios(growth: Growth, points: [Point]) -> List<F64> {
+  require points.size >= 2
+
+  claim result.size == points.size
+
+  rate = exponential_rate(points[0], points[points.size / 2])
+  points.map(point => {
+    point.log_steps - match growth {
+      :constant => 0.0
+      :logarithmic => point.log_size.ln()
+      :square_root => point.log_size / 2.0
+      :linear => point.log_size
+      :linearithmic => point.log_size + point.log_size.ln()
+      :quadratic => 2.0 * point.log_size
+      :cubic => 3.0 * point.log_size
+      :exponential => rate * F64(point.size - points[0].size)
+    }
+  })
+}
+
+// The exponential's base comes from the first half of the points, so it has to predict the rest. It
+// rises at least as much as a cubic there, since with a base near 1 it could pass for any curve.
+fn exponential_rate(first: Point, middle: Point) -> F64 {
+  rise = max(middle.log_steps - first.log_steps, 3.0 * (middle.log_size - first.log_size))
+  rise / F64(middle.size - first.size)
+}
+
+fn to_slope(slope: F64) -> Slope {
+  if slope.is_nan() {
+    panic("the points have different sizes, so they have a slope")
+  }
+
+  (slope * slope_scale).round().to_int_clamped(-steepest_slope, steepest_slope)
+}
