@@ -58,7 +58,7 @@ test "the run that spends the budget is still judged" {
 
 test "a bound that holds says how far it was checked" {
   report = check_bound(Bound { linear: 1 }, n => n, Plan { max_size: 50 })
-  expect "{report}" == "the bound holds at 18 sizes from 1 to 50"
+  expect "{report}" == "the bound holds at 19 sizes from 1 to 50"
 }
 
 test "it agrees with a plain scan" (linear: i8, constant: i8, divisor: u8, costs: List<u8>) {

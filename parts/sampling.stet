@@ -74,7 +74,10 @@ fn next_stride(stride: Count, latest: Sample, highest: Count) -> Count {
   claim result >= 1
 
   is_soaring = highest > 0 and latest.steps / 3 > highest
-  max(if is_soaring { stride / 2 } else { min(stride, latest.size / 8) * 2 }, 1)
+  wanted = if is_soaring { stride / 2 } else { min(stride, latest.size / 8) * 2 }
+
+  // An odd stride tries odd and even sizes in turn, since code may only be slow at one kind.
+  if wanted > 2 and wanted % 2 == 0 { wanted - 1 } else { max(wanted, 1) }
 }
 
 fn describe_sizes(samples: [Sample]) -> Text {

@@ -4,7 +4,12 @@ fn sample_all(plan: Plan, run: fn(Int) -> Int) -> List<Sample> {
 
 test "sizes grow from the plan's first to its largest" {
   sizes = sample_all(Plan { max_size: 50 }, n => n).map(sample => sample.size)
-  expect sizes == [1, 2, 3, 4, 5, 6, 7, 8, 10, 12, 14, 16, 20, 24, 30, 36, 44, 50]
+  expect sizes == [1, 2, 3, 4, 5, 6, 7, 8, 10, 12, 14, 16, 19, 22, 25, 30, 35, 42, 50]
+}
+
+test "large sizes are odd and even in turn" {
+  samples = sample_all(Plan {}, _ => 1).filter(sample => 16 <= sample.size < 1 << 20)
+  expect (samples.size - 1).all_below(i => samples[i].size % 2 != samples[i + 1].size % 2)
 }
 
 test "a budget that's spent to the last step allows no further run" {
