@@ -57,10 +57,13 @@ fn plot(samples: [Sample]) -> List<Point> {
 }
 
 // The cost of a tiny input is nearly all setup, which would make `10_000 + n` look flatter than n.
-// It's left in unless the counts have risen well above it, or mere jitter would look like growth.
+// It's left in if the counts jitter close to it, since taking it off would magnify the jitter.
 fn fixed_overhead(first: Sample, large: [Sample]) -> Count {
-  has_risen = large.all(sample => sample.steps - first.steps > first.steps / 2)
-  if first.size <= 4 and has_risen { first.steps } else { 0 }
+  is_far_above = large.all(sample => sample.steps - first.steps > first.steps / 2)
+  is_steadily_above = large.all(sample => sample.steps > first.steps)
+    and large.map(sample => sample.steps).is_sorted()
+
+  if first.size <= 4 and (is_far_above or is_steadily_above) { first.steps } else { 0 }
 }
 
 // Whether there are enough points, over a wide enough range of sizes, to compare curves.

@@ -24,7 +24,12 @@ test "an exponential doesn't pass for a polynomial" {
 }
 
 test "fixed setup costs don't hide growth" {
-  expect fit(:linear, points_of(n => 1_000 + n)).drift.abs() < 10
+  setup = each(1_000, 10_000, 50_000)
+  expect fit(:linear, points_of(n => setup + n)).drift.abs() < 10
+}
+
+test "jitter around a fixed cost isn't magnified" {
+  expect fit(:constant, points_of(n => if n == 1 { 1_000 } else { 1_001 + n % 7 })).noise < 10
 }
 
 test "counts that jump about are erratic" {
