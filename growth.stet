@@ -5,7 +5,7 @@ pub module
 
 import big { Integer }
 
-part parts/sampling, parts/bounds, parts/amortized, parts/curves
+part parts/sampling, parts/bounds, parts/amortized, parts/curves, parts/verdicts, parts/checking
 
 must only panic explicitly
 

@@ -33,7 +33,7 @@ const steepest_slope = 1_000_000_000
 // How the counts move against a curve. The `drift` is above 0 if they grow faster, and `noise` is
 // its standard error. If they're erratic, they're typically off by more than a factor of 2 even
 // after allowing for the drift.
-type Fit { growth: Growth, drift: Slope, noise: Slope, is_erratic: Bool }
+type Fit { growth: Growth, drift: Slope, noise: Slope, is_erratic: Bool } where noise >= 0
 
 // A sample on a log-log plot.
 type Point { size: Count, log_size: F64, log_steps: F64 }

@@ -1,0 +1,79 @@
+// Checks a claimed growth rate, and finds the size at which it stops holding.
+
+part of growth
+
+// `breaks_at` is the size from which the counts rule the claim out, if the verdict is `exceeded`.
+// The samples are in the order that they were measured.
+pub data GrowthReport {
+  claimed: Growth,
+  verdict: Verdict,
+  breaks_at: Count?,
+  samples: List<Sample>,
+}
+
+// An inconclusive verdict isn't a pass.
+pub fn GrowthReport.holds(self) -> Bool { @verdict is :holds(_) }
+
+pub GrowthReport is Shown {
+  fn text(self) -> Text {
+    sizes = describe_sizes(@samples)
+    place = if @breaks_at is some(size) { " at size {size}" } else { "" }
+    match @verdict {
+      :holds(closest) => "{@claimed} holds at {sizes}: the closest curve is {closest}"
+      :exceeded(some(closest)) => "{@claimed} stops holding{place}: the closest curve is {closest}"
+      :exceeded(none) => "{@claimed} stops holding{place}: the counts pull away from it"
+      :inconclusive(flatter, steeper) => {
+        tie =
+          "{@claimed} is inconclusive at {sizes}: {flatter} and {steeper} fit about equally well"
+        if Int(flatter) > Int(@claimed) { return "{tie}, and either would break it" }
+        if Int(steeper) <= Int(@claimed) { "{tie}, and either would keep it" } else { tie }
+      }
+      :too_few_sizes => "{@claimed} can't be judged at just {sizes}: raise the budget or max_size"
+    }
+  }
+}
+
+// Calls `run` at growing sizes, and judges whether the counts of steps that it returns grow no
+// faster than the claimed curve. To check the worst case, have it build its worst input.
+pub fn check<E>(claimed: Growth, run: fn(Int) -> Int fails E, plan: Plan = Plan {}) -> GrowthReport
+    fails E | NegativeCount {
+  claim if succeeds {
+    follows_plan(result.samples, plan) and uses_up_plan(result.samples, plan)
+  }
+
+  claim if succeeds { run_once.calls.size == result.samples.size }
+  claim if succeeds and result.verdict is :holds(closest) { Int(closest) <= Int(claimed) }
+  claim if succeeds and result.holds() { result.samples.size >= 6 }
+  claim if succeeds {
+    (result.breaks_at is not none) == (result.verdict is :exceeded(_))
+  }
+
+  claim if succeeds and result.breaks_at is some(size) {
+    any sample in result.samples { sample.size == size }
+  }
+
+  samples = measure(plan, :growing, run, _ => false)
+  verdict = judge(claimed, samples)
+  breaks_at = if verdict is :exceeded(_) { some(breaking_size(claimed, samples)) } else { none }
+  GrowthReport { claimed, verdict, breaks_at, samples }
+}
+
+// The smallest size such that a check which ended there, or at any later one, would have ruled the
+// claim out. There are a few hundred samples at most, so each shorter check is simply judged again.
+fn breaking_size(claimed: Growth, samples: [Sample]) -> Count {
+  require samples.size >= 1
+
+  claim any sample in samples { sample.size == result }
+
+  var first = samples.size - 1
+  while first > 0 and rules_out(judge(claimed, samples[..first]), claimed) { first -= 1 }
+  samples[first].size
+}
+
+fn rules_out(verdict: Verdict, claimed: Growth) -> Bool {
+  match verdict {
+    :exceeded(_) => true
+    :inconclusive(flatter, _) => Int(flatter) > Int(claimed)
+    :holds(_) | :too_few_sizes => false
+  }
+}

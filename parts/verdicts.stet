@@ -1,0 +1,137 @@
+// Decides what the curves' scores say about a claimed growth rate.
+
+part of growth
+
+pub type Verdict =
+  // The closest curve is the claimed one, or a flatter one.
+  | holds(Growth)
+  // The counts outgrow the claim. This names the closest curve, if that's steeper than the claim.
+  | exceeded(Growth?)
+  // The counts can't tell these two curves apart. The flatter one is first.
+  | inconclusive(Growth, Growth)
+  // The plan ended before there was enough to compare.
+  | too_few_sizes
+
+// How the counts move against the claimed curve, once noise has been allowed for.
+type Pace = keeps_within | unclear | pulls_away
+
+// Judges a claim by samples whose sizes rise.
+fn judge(claimed: Growth, samples: [Sample]) -> Verdict {
+  points = plot(samples)
+  if not can_fit(points) { return :too_few_sizes }
+
+  fits = Growth.all.map(growth => fit(growth, points))
+  decide(claimed, fits, pace(claimed, points), pace(claimed, last_points(points)))
+}
+
+// The closest curve isn't enough to go on. The counts may lie between the claim and the next curve,
+// as n^2 log n does, or a small quadratic term may only show at the largest sizes. So this also
+// takes their pace over all the points, and over the last few.
+fn decide(claimed: Growth, fits: [Fit], overall: Pace, lately: Pace) -> Verdict {
+  require fits.size >= 1
+
+  spec best = closest_fit(fits)
+  spec has_tie = any other in fits { other.growth != best.growth and fits_as_well(other, best) }
+
+  // A tie is always inconclusive, and names two curves that really are tied.
+  claim if has_tie {
+    result is :inconclusive(flatter, steeper)
+      and (flatter == best.growth or steeper == best.growth)
+      and any other in fits {
+        other.growth != best.growth
+          and (flatter == other.growth or steeper == other.growth)
+          and fits_as_well(other, best)
+      }
+  }
+
+  claim if result is :inconclusive(flatter, steeper) { Int(flatter) < Int(steeper) }
+
+  // A claim never passes if a steeper curve is as close as any, or if the counts are leaving it.
+  claim if result is :holds(named) {
+    named == best.growth
+      and overall is not :pulls_away
+      and lately is not :pulls_away
+      and every other in fits {
+        if Int(other.growth) > Int(claimed) { other.drift.abs() > best.drift.abs() }
+      }
+  }
+
+  // Clear evidence gets a clear verdict.
+  claim if not has_tie and overall == lately {
+    (if overall is :keeps_within and Int(best.growth) <= Int(claimed) { result is :holds(_) })
+      and if overall is :pulls_away { result is :exceeded(_) }
+  }
+
+  closest = closest_fit(fits)
+  rivals = fits.filter(other => other.growth != closest.growth and fits_as_well(other, closest))
+  if not rivals.is_empty() { return between(closest.growth, closest_fit(rivals).growth) }
+
+  is_steeper = Int(closest.growth) > Int(claimed)
+  if is_steeper {
+    // Growth that has since leveled off may have been a passing phase.
+    if lately is :keeps_within { return between(claimed, closest.growth) }
+    return :exceeded(closest.growth)
+  }
+
+  if overall is not :pulls_away and lately is not :pulls_away { return :holds(closest.growth) }
+  if overall is :pulls_away and lately is not :keeps_within { return :exceeded(none) }
+  next = Growth.all.get(Int(claimed) + 1) else return :exceeded(none)
+  between(closest.growth, next)
+}
+
+fn closest_fit(fits: [Fit]) -> Fit {
+  require fits.size >= 1
+
+  claim fits.has(result) and every other in fits { result.drift.abs() <= other.drift.abs() }
+
+  fits.min_by(each => each.drift.abs()) else panic("there's at least one fit")
+}
+
+// Two curves fit about equally well if the counts lie in the middle third of the gap between them,
+// or if the closer one's lead could be noise. Erratic counts fit every curve equally badly.
+fn fits_as_well(other: Fit, closest: Fit) -> Bool {
+  // A curve that's on the other side of the counts ties until it's twice as far off.
+  claim if other.drift.sign() != closest.drift.sign()
+      and other.drift.abs() <= 2 * closest.drift.abs() {
+    result
+  }
+
+  claim if other.drift.abs() <= closest.drift.abs() + 3 * closest.noise { result }
+  claim if result and not closest.is_erratic {
+    other.drift.abs() <= max(2 * closest.drift.abs(), closest.drift.abs() + 3 * closest.noise)
+  }
+
+  gap = (other.drift - closest.drift).abs()
+  lead = other.drift.abs() - closest.drift.abs()
+  closest.is_erratic or 3 * lead <= gap or lead <= closest.margin()
+}
+
+// How far noise may have moved the drift. It's wide, since it may come from a handful of points.
+fn Fit.margin(self) -> Int { 3 * @noise }
+
+fn between(a: Growth, b: Growth) -> Verdict {
+  if Int(a) < Int(b) { :inconclusive(a, b) } else { :inconclusive(b, a) }
+}
+
+// The counts may gain on the claimed curve by half a factor of log n. Lower-order terms, as in
+// n log n - n, gain less than that, and a whole missing logarithm gains more.
+fn pace(claimed: Growth, points: [Point]) -> Pace {
+  require points.size >= 3
+
+  if claimed is :exponential { return :keeps_within }
+
+  tolerance = (fit(:constant, points).drift - fit(:logarithmic, points).drift) / 2
+  against = fit(claimed, points)
+  if against.drift - against.margin() > tolerance { return :pulls_away }
+  if against.drift + against.margin() < tolerance { :keeps_within } else { :unclear }
+}
+
+// The points from a quarter of the largest size on, or more if those are too few.
+fn last_points(points: [Point]) -> [Point] {
+  require points.size >= fewest_points
+
+  claim result.size >= fewest_points
+
+  largest = points[points.size - 1].size
+  points.last_items(max(points.count(point => point.size >= largest / 4), fewest_points))
+}
