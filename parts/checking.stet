@@ -2,8 +2,9 @@
 
 part of growth
 
-// `breaks_at` is the size from which the counts rule the claim out, if the verdict is `exceeded`.
-// The samples are in the order that they were measured.
+// `breaks_at` is the size from which the counts rule the claim out, if the verdict is `exceeded`,
+// or a tie between two curves that would both break it. The samples are in the order that they were
+// measured.
 pub data GrowthReport {
   claimed: Growth,
   verdict: Verdict,
@@ -25,7 +26,7 @@ pub GrowthReport is Shown {
       :inconclusive(flatter, steeper) => {
         tie =
           "{@claimed} is inconclusive at {sizes}: {flatter} and {steeper} fit about equally well"
-        if Int(flatter) > Int(@claimed) { return "{tie}, and either would break it" }
+        if Int(flatter) > Int(@claimed) { return "{tie}, and either would break it{place}" }
         if Int(steeper) <= Int(@claimed) { "{tie}, and either would keep it" } else { tie }
       }
       :too_few_sizes => "{@claimed} can't be judged at just {sizes}: raise the budget or max_size"
@@ -45,7 +46,7 @@ pub fn check<E>(claimed: Growth, run: fn(Int) -> Int fails E, plan: Plan = Plan 
   claim if succeeds and result.verdict is :holds(closest) { Int(closest) <= Int(claimed) }
   claim if succeeds and result.holds() { result.samples.size >= 6 }
   claim if succeeds {
-    (result.breaks_at is not none) == (result.verdict is :exceeded(_))
+    (result.breaks_at is not none) == rules_out(result.verdict, claimed)
   }
 
   claim if succeeds and result.breaks_at is some(size) {
@@ -54,7 +55,7 @@ pub fn check<E>(claimed: Growth, run: fn(Int) -> Int fails E, plan: Plan = Plan 
 
   samples = measure(plan, :growing, run, _ => false)
   verdict = judge(claimed, samples)
-  breaks_at = if verdict is :exceeded(_) { some(breaking_size(claimed, samples)) } else { none }
+  breaks_at = if rules_out(verdict, claimed) { some(breaking_size(claimed, samples)) } else { none }
   GrowthReport { claimed, verdict, breaks_at, samples }
 }
 

@@ -24,7 +24,8 @@ test "a tie isn't a pass, and its text names both curves" {
   tie = "is inconclusive at 34 sizes from 1 to 1000: O(n log n) and O(n^2) fit about equally well"
   expect not check(each(Growth.all), n => n * n.isqrt(), plan).holds()
   expect "{check(:linearithmic, n => n * n.isqrt(), plan)}" == "O(n log n) {tie}"
-  expect "{check(:linear, n => n * n.isqrt(), plan)}" == "O(n) {tie}, and either would break it"
+  expect "{check(:linear, n => n * n.isqrt(), plan)}"
+    == "O(n) {tie}, and either would break it at size 7"
   expect "{check(:cubic, n => n * n.isqrt(), plan)}" == "O(n^3) {tie}, and either would keep it"
 }
 
@@ -50,4 +51,42 @@ test "any counts get a verdict" (claimed: Growth, first_size: Count, costs: List
   }, plan)
 
   expect report.samples.size == runs and runs < 500
+}
+
+fn first_size_over(threshold: Int, report: GrowthReport) -> Count? {
+  report.samples.first_where(sample => sample.size > threshold)?.size
+}
+
+test "code that suddenly turns quadratic breaks at the first size past the turn" {
+  turn = each(30, 100, 1_000, 5_000, 100_000)
+  report = check(:linear, n => if n <= turn { 3 * n } else { n * n })
+  expect report.verdict is :exceeded(_)
+  expect report.breaks_at == first_size_over(turn, report)
+}
+
+// It takes a few sizes past the turn to tell a bend from a change of constant factor.
+test "code that gradually turns quadratic breaks soon after the turn" {
+  (turn, size) = each((100, 214), (1_000, 2_415), (5_000, 14_355), (50_000, 167_034))
+  expect check(:linear, n => max(n, n * n / turn)).breaks_at == size
+}
+
+test "a lookup that falls back on a scan breaks there" {
+  turn = each(1_000, 50_000, 1_000_000)
+  report = check(:constant, n => if n <= turn { 2 } else { n })
+  expect report.breaks_at == first_size_over(turn, report)
+}
+
+test "a leap to a larger constant factor passes once it has settled" {
+  expect check(:linear, n => if n <= 5_000 { n } else { 20 * n }).verdict == :holds(:linear)
+}
+
+test "a leap that's been seen before isn't a cliff" {
+  // The costliest push, for an array that grows eightfold, which it has only just done.
+  report = check(:linear, n => 1 << ((n.bit_width() - 1) / 3 * 3), Plan { max_size: 1 << 18 })
+  expect report.verdict is :inconclusive(_, _)
+}
+
+test "a steep curve isn't taken for a cliff" {
+  base = each(2, 3, 4)
+  expect check(:linear, n => base.pow(n)).verdict == :exceeded(:exponential)
 }

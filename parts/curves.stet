@@ -41,19 +41,25 @@ type Point { size: Count, log_size: F64, log_steps: F64 }
 // Fewer points than this say too little about their own noise.
 const fewest_points = 6
 
-// Returns the samples that say most about growth, which are those from the square root of the
-// largest size on. Below that, lower-order terms would drown out the leading one.
+// Plots the large samples, less their fixed overhead.
 fn plot(samples: [Sample]) -> List<Point> {
-  largest = samples.last() else return []
-  large = samples.filter(sample => sample.size >= max(largest.size.isqrt(), 2))
-  overhead = fixed_overhead(samples[0], large)
+  first = samples.first() else return []
+  large = large_samples(samples)
+  overhead = fixed_overhead(first, large)
+  large.map(sample => to_point(sample, overhead))
+}
 
-  // A count of 0 has no logarithm, so it's plotted as 1.
-  large.map(sample => Point {
-    size: sample.size,
-    log_size: F64(sample.size).ln(),
-    log_steps: F64(max(sample.steps - overhead, 1)).ln(),
-  })
+// The samples that say most about growth are those from the square root of the largest size on.
+// Below that, lower-order terms would drown out the leading one.
+fn large_samples(samples: [Sample]) -> List<Sample> {
+  largest = samples.last() else return []
+  samples.filter(sample => sample.size >= max(largest.size.isqrt(), 2))
+}
+
+// A count of 0 has no logarithm, so it's plotted as 1.
+fn to_point(sample: Sample, overhead: Count = 0) -> Point {
+  log_steps = F64(max(sample.steps - overhead, 1)).ln()
+  Point { size: sample.size, log_size: F64(sample.size).ln(), log_steps }
 }
 
 // The cost of a tiny input is nearly all setup, which would make `10_000 + n` look flatter than n.

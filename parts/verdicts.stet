@@ -17,12 +17,38 @@ type Pace = keeps_within | unclear | pulls_away
 
 // Judges a claim by samples whose sizes rise.
 fn judge(claimed: Growth, samples: [Sample]) -> Verdict {
-  points = plot(samples)
-  if not can_fit(points) { return :too_few_sizes }
+  plotted = plot(samples)
+  if not can_fit(plotted) { return :too_few_sizes }
+
+  // No curve fits across a cliff. So the claim is judged by what follows it, and is broken unless
+  // that's enough to show that the counts have settled.
+  cliff = last_cliff(claimed, samples) else 0
+  points = plotted.filter(point => point.size >= cliff)
+  if not can_fit(points) { return :exceeded(none) }
 
   fits = Growth.all.map(growth => fit(growth, points))
   decide(claimed, fits, pace(claimed, points), pace(claimed, last_points(points)))
 }
+
+// A cliff is a size at which the counts' ratio to the claimed curve leaps to over five times its
+// highest so far, and stays there. That's how a fast path looks when it stops applying.
+fn last_cliff(claimed: Growth, samples: [Sample]) -> Count? {
+  points = large_samples(samples).map(sample => to_point(sample))
+  if claimed is :exponential or points.size < 2 { return none }
+
+  ratios = log_ratios(claimed, points)
+  var cliff: Count? = none, highest = ratios[0]
+  for i in 1..points.size {
+    // Counts that were climbing already have to leap further, or a steep curve would be all cliffs.
+    threshold = highest + cliff_factor.ln() + (highest - ratios[0])
+    if ratios[i..].all(ratio => ratio > threshold) { cliff = points[i].size }
+    highest = max(highest, ratios[i])
+  }
+
+  cliff
+}
+
+const cliff_factor = 5.0
 
 // The closest curve isn't enough to go on. The counts may lie between the claim and the next curve,
 // as n^2 log n does, or a small quadratic term may only show at the largest sizes. So this also
@@ -87,23 +113,20 @@ fn closest_fit(fits: [Fit]) -> Fit {
   fits.min_by(each => each.drift.abs()) else panic("there's at least one fit")
 }
 
-// Two curves fit about equally well if the counts lie in the middle third of the gap between them,
-// or if the closer one's lead could be noise. Erratic counts fit every curve equally badly.
+// Two curves fit about equally well if both are within the noise, or if the counts lie between
+// them and the other curve is at most twice as far off, or only further off by the noise.
+// Erratic counts fit every curve equally badly.
 fn fits_as_well(other: Fit, closest: Fit) -> Bool {
-  // A curve that's on the other side of the counts ties until it's twice as far off.
-  claim if other.drift.sign() != closest.drift.sign()
-      and other.drift.abs() <= 2 * closest.drift.abs() {
-    result
-  }
-
-  claim if other.drift.abs() <= closest.drift.abs() + 3 * closest.noise { result }
+  // An exact tie is one, and a curve that's far behind steady counts never ties.
+  claim if other.drift.abs() == closest.drift.abs() { result }
   claim if result and not closest.is_erratic {
-    other.drift.abs() <= max(2 * closest.drift.abs(), closest.drift.abs() + 3 * closest.noise)
+    other.drift.abs() <= 2 * closest.drift.abs() + 3 * closest.noise
   }
 
-  gap = (other.drift - closest.drift).abs()
-  lead = other.drift.abs() - closest.drift.abs()
-  closest.is_erratic or 3 * lead <= gap or lead <= closest.margin()
+  is_between = other.drift.sign() != closest.drift.sign()
+  slack = max(closest.drift.abs(), closest.margin())
+  reach = if is_between { closest.drift.abs() + slack } else { slack }
+  closest.is_erratic or other.drift.abs() <= reach
 }
 
 // How far noise may have moved the drift. It's wide, since it may come from a handful of points.
