@@ -14,7 +14,7 @@ pub AmortizedReport is Shown {
   fn text(self) -> Text {
     found = @overdraft else return "the credit never runs out"
     place = "at index {found.index} (size {found.size})"
-    "the credit runs out {place}: {found.steps.with_noun("step")}, with {found.available} to spend"
+    "the credit runs out {place}: it costs {found.steps}, with {found.available} to spend"
   }
 }
 

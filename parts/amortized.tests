@@ -16,7 +16,7 @@ test "an array that doubles needs three steps a push" {
   operations = pushes(5_000, capacity => capacity * 2)
   expect "{check_amortized(Bound { constant: 3 }, operations)}" == "the credit never runs out"
   expect "{check_amortized(Bound { constant: 2 }, operations)}"
-    == "the credit runs out at index 4 (size 4): 5 steps, with 3 to spend"
+    == "the credit runs out at index 4 (size 4): it costs 5, with 3 to spend"
 }
 
 test "an array that grows by a fixed amount runs out of any constant credit" {
@@ -48,7 +48,7 @@ test "fractions of a step add up" {
 test "the allowance follows each operation's size" {
   operations = [Sample { size: 1024, steps: 8 }, Sample { size: 2, steps: 4 }]
   expect "{check_amortized(Bound { logarithmic: 1 }, operations)}"
-    == "the credit runs out at index 1 (size 2): 4 steps, with 3 to spend"
+    == "the credit runs out at index 1 (size 2): it costs 4, with 3 to spend"
 }
 
 test "credit may be far larger than an Int" {

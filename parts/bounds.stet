@@ -74,7 +74,7 @@ pub fn BoundReport.holds(self) -> Bool { @violation is none }
 pub BoundReport is Shown {
   fn text(self) -> Text {
     if @violation is some(found) {
-      return "the bound breaks at size {found.size}: {found.steps.with_noun("step")}, where the limit is {found.limit}"
+      return "the bound breaks at size {found.size}: the count is {found.steps}, and the limit is {found.limit}"
     }
 
     "the bound holds at {describe_sizes(@samples)}"

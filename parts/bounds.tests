@@ -43,7 +43,7 @@ test "the first violation is reported, and not the worst" {
     n * n
   })
 
-  expect "{report}" == "the bound breaks at size 12: 144 steps, where the limit is 120"
+  expect "{report}" == "the bound breaks at size 12: the count is 144, and the limit is 120"
   expect largest_run == 12
 }
 
