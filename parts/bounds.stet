@@ -109,7 +109,8 @@ pub fn check_bound<E>(
   }
 
   samples = measure(plan, spacing, run, sample => bound.violation(sample) is not none)
-  BoundReport { violation: bound.violation(samples[samples.size - 1]), samples }
+  final = samples.last() else panic("the plan's first size is always tried")
+  BoundReport { violation: bound.violation(final), samples }
 }
 
 fn Bound.violation(self, sample: Sample) -> Violation? {

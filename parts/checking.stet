@@ -62,10 +62,9 @@ pub fn check<E>(claimed: Growth, run: fn(Int) -> Int fails E, plan: Plan = Plan 
 // The smallest size such that a check which ended there, or at any later one, would have ruled the
 // claim out. There are a few hundred samples at most, so each shorter check is simply judged again.
 fn breaking_size(claimed: Growth, samples: [Sample]) -> Count {
-  require samples.size >= 1
-
   claim any sample in samples { sample.size == result }
 
+  if samples.is_empty() { panic("it takes samples to rule a claim out") }
   var first = samples.size - 1
   while first > 0 and rules_out(judge(claimed, samples[..first]), claimed) { first -= 1 }
   samples[first].size
