@@ -91,6 +91,7 @@ pub fn check_bound<E>(
 ) -> BoundReport fails E | NegativeCount {
   claim if succeeds { follows_plan(result.samples, plan) }
   claim if succeeds { run_once.calls.size == result.samples.size }
+  claim fails == (run_once failed _)
   claim if succeeds and result.violation is none { uses_up_plan(result.samples, plan) }
   claim if succeeds {
     result.holds() == every sample in result.samples { bound.allows(sample) }
@@ -108,7 +109,7 @@ pub fn check_bound<E>(
     every i, sample in result.samples { sample.size == plan.first_size + i }
   }
 
-  samples = measure(plan, spacing, run, sample => bound.violation(sample) is not none)
+  samples = measure(plan, spacing, run, bound)
   final = samples.last() else panic("the plan's first size is always tried")
   BoundReport { violation: bound.violation(final), samples }
 }

@@ -43,6 +43,7 @@ pub fn check<E>(claimed: Growth, run: fn(Int) -> Int fails E, plan: Plan = Plan 
   }
 
   claim if succeeds { run_once.calls.size == result.samples.size }
+  claim fails == (run_once failed _)
   claim if succeeds and result.verdict is :holds(closest) { Int(closest) <= Int(claimed) }
   claim if succeeds and result.holds() { result.samples.size >= 6 }
   claim if succeeds {
@@ -53,7 +54,7 @@ pub fn check<E>(claimed: Growth, run: fn(Int) -> Int fails E, plan: Plan = Plan 
     any sample in result.samples { sample.size == size }
   }
 
-  samples = measure(plan, :growing, run, _ => false)
+  samples = measure(plan, :growing, run)
   verdict = judge(claimed, samples)
   breaks_at = if rules_out(verdict, claimed) { some(breaking_size(claimed, samples)) } else { none }
   GrowthReport { claimed, verdict, breaks_at, samples }

@@ -1,6 +1,4 @@
-fn points_of(run: fn(Int) -> Int) -> List<Point> {
-  plot(measure(Plan {}, :growing, run, _ => false))
-}
+fn points_of(run: fn(Int) -> Int) -> List<Point> { plot(measure(Plan {}, :growing, run)) }
 
 test "drift is the power of n that the curve is missing" {
   points = points_of(n => 7 * n * n)

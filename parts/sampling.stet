@@ -20,35 +20,43 @@ NegativeCount is Shown {
 }
 
 // Runs the user's code at growing sizes, until the budget is spent, the plan's largest size has
-// been tried, or `is_final` accepts a sample.
+// been tried, or a sample is over the bound, if there is one.
 fn measure<E>(
   plan: Plan,
   spacing: Spacing,
   run: fn(Int) -> Int fails E,
-  is_final: pure fn(Sample) -> Bool,
+  bound: Bound? = none,
 ) -> List<Sample> fails E | NegativeCount {
   claim if succeeds { follows_plan(result, plan) }
   claim if succeeds {
-    every i in 0..result.size - 1 { not is_final(result[i]) }
+    every i in 0..result.size - 1 { not is_over(result[i], bound) }
   }
 
   claim if succeeds {
-    is_final(result[result.size - 1]) or uses_up_plan(result, plan)
+    is_over(result[result.size - 1], bound) or uses_up_plan(result, plan)
   }
 
   claim if succeeds and spacing is :every_size {
     every i, sample in result { sample.size == plan.first_size + i }
   }
 
-  // Every run is in the result.
+  // Every run is in the result, and only a run can make it fail.
   claim if succeeds { run_once.calls.size == result.size }
+  claim fails == (run_once failed _)
 
   var samples = List<Sample>(), size = plan.first_size, budget_left: Int = plan.budget
   var stride = max(size / 4, 1), highest = 0
   loop {
+    decreases plan.max_size - size
+
+    // The first sample is at the first size, and what's left of the budget is never nothing.
+    invariant plan.first_size == if samples.is_empty() { size } else { samples[0].size }
+    invariant budget_left == plan.budget - total_steps(samples) and budget_left > 0
+
     sample = run_once(size, run)
     samples.push(sample)
-    if sample.steps >= budget_left or size == plan.max_size or is_final(sample) { return samples }
+    if sample.steps >= budget_left or size == plan.max_size { return samples }
+    if bound is some(given) and given.violation(sample) is not none { return samples }
 
     budget_left -= sample.steps
     stride = match spacing {
@@ -101,6 +109,10 @@ pub spec fn follows_plan(samples: [Sample], plan: Plan) -> Bool {
 pub spec fn uses_up_plan(samples: [Sample], plan: Plan) -> Bool {
   total_steps(samples) >= plan.budget
     or (samples.last() is some(last) and last.size == plan.max_size)
+}
+
+spec fn is_over(sample: Sample, bound: Bound?) -> Bool {
+  bound is some(given) and not given.allows(sample)
 }
 
 pub spec fn total_steps(samples: [Sample]) -> Int { samples.sum(sample => sample.steps) }

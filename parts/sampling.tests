@@ -1,6 +1,4 @@
-fn sample_all(plan: Plan, run: fn(Int) -> Int) -> List<Sample> {
-  measure(plan, :growing, run, _ => false)
-}
+fn sample_all(plan: Plan, run: fn(Int) -> Int) -> List<Sample> { measure(plan, :growing, run) }
 
 test "sizes grow from the plan's first to its largest" {
   sizes = sample_all(Plan { max_size: 50 }, n => n).map(sample => sample.size)
@@ -49,10 +47,9 @@ test "a negative count is refused" {
 data Broken { size: Int }
 
 test "the user's own failure passes through" {
-  expect measure(
-    Plan {},
-    :growing,
-    size => if size < 5 { 1 } else { fail Broken { size } },
-    _ => false,
-  ) fails Broken { size: 5 }
+  expect measure(Plan {}, :growing, size => if size < 5 {
+    1
+  } else {
+    fail Broken { size }
+  }) fails Broken { size: 5 }
 }

@@ -1,7 +1,7 @@
 import random
 
 fn verdict_on(claimed: Growth, run: fn(Int) -> Int) -> Verdict {
-  judge(claimed, measure(Plan {}, :growing, run, _ => false))
+  judge(claimed, measure(Plan {}, :growing, run))
 }
 
 fn lg(n: Int) -> Int { n.bit_width() }
