@@ -3,6 +3,7 @@
 ## Open questions
 - **What is the budget counted in?** SPEC.md doesn't say. It's counted in the steps that the user's function returns, and not in time, so that a check gives the same answer on every machine. A run's cost is only known once it's over, so the last run may overspend.
 - **Is a tie inconclusive even when both curves are on the same side of the claim?** SPEC.md makes no exception, so it is. The report's text says when either curve would keep the claim, or either would break it.
+- **Is an explicit bound's exact breaking point wanted?** SPEC.md asks for the first *measured* violation, so the check doesn't go back to search between sizes. `:every_size` finds the smallest.
 
 ## Rules that must always hold
 1. An explicit bound is judged exactly. One step too many is a violation, and a count that meets the bound isn't, however large the numbers are.
@@ -11,3 +12,16 @@
 4. An amortized check shows me the first operation that the credit can't pay for. Later savings never excuse it, and a sequence that's always paid for passes.
 5. When two curves fit about equally well, I'm told that it's inconclusive, and which two they are.
 6. A growth claim never passes when the counts fit a steeper curve best, or when too little was measured to tell.
+
+## Other rules
+- Curves are compared on the samples from the square root of the largest size on. There have to be six of those, and the largest size has to be twice the smallest.
+- Two curves tie if the counts lie between them and the second is at most twice as far off as the first, or if noise could explain the difference. Counts that are typically off by more than a factor of 2 are always a tie.
+- A claim is broken by counts that steadily gain on it by over half a factor of log n, even if no steeper curve is closer. So n^2 log n isn't quadratic.
+- If the last few sizes disagree with the rest about a claim, the verdict is inconclusive, and names a curve on each side of it.
+- If the counts leap to over five times what the claim predicts and stay there, only the sizes from the leap on are compared. If those are too few to compare, the claim is exceeded, with no curve named.
+- If the plan starts at size 4 or below, the first count is taken as setup cost, and left out of the others when they're clearly above it.
+- `breaks_at` is the smallest size at which the check could have ended, there or at any later size, and still ruled the claim out. After a gradual bend, that's two or three times the size at which the bend began.
+- `:exponential` has any base, and also covers whatever is steeper, so that claim is never exceeded. An explicit bound has no exponential term.
+- When curves are compared, a count of 0 is taken as 1.
+- A bound may be below zero at some size, and then even a count of 0 violates it.
+- An amortized check saves up fractions of a step, and a sequence with no operations passes.
