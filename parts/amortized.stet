@@ -46,6 +46,8 @@ pub fn check_amortized(
   var credit = Integer.from_int(opening_credit).mul_int(allowance.divisor)
   for index, operation in operations {
     invariant credit.value() == credit_after(operations[..index], allowance, opening_credit)
+
+    // Every operation so far was paid for, which makes the next overdraft the first.
     invariant every count in 0..=index {
       credit_after(operations[..count], allowance, opening_credit) >= 0
     }
