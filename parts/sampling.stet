@@ -69,7 +69,7 @@ fn measure<E>(
   }
 }
 
-// All calls of the user's function go through here, so that claims can count them.
+// Claims here can only count the calls of this. Those in proved.stet see every call of `run`.
 fn run_once<E>(size: Count, run: fn(Int) -> Int fails E) -> Sample fails E | NegativeCount {
   steps = run(size)
   if steps < 0 { fail NegativeCount { size, steps } }

@@ -42,6 +42,8 @@ test "code that counts nothing still ends, even at the largest size" {
 
 test "a negative count is refused" {
   expect sample_all(Plan {}, n => 2 - n) fails NegativeCount { size: 3, steps: -1 }
+  expect "{NegativeCount { size: 3, steps: -1 }}"
+    == "the run at size 3 counted -1 steps, which is below zero"
 }
 
 data Broken { size: Int }
