@@ -44,6 +44,12 @@ pub fn check<E>(claimed: Growth, run: fn(Int) -> Int fails E, plan: Plan = Plan 
 
   claim if succeeds { run_once.calls.size == result.samples.size }
   claim fails == (run_once failed _)
+
+  // The verdict is on the user's claim and all of the samples, so the claims on `judge` cover it.
+  claim if succeeds {
+    result.claimed == claimed and result.verdict == judge(claimed, result.samples)
+  }
+
   claim if succeeds and result.verdict is :holds(closest) { Int(closest) <= Int(claimed) }
   claim if succeeds and result.holds() { result.samples.size >= 6 }
   claim if succeeds {

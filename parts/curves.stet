@@ -77,9 +77,21 @@ fn can_fit(points: [Point]) -> Bool {
   points.size >= fewest_points and points[points.size - 1].size / 2 >= points[0].size
 }
 
+// Scores every curve, from the flattest to the steepest.
+fn fit_all(points: [Point]) -> List<Fit> {
+  require points.size >= 3
+
+  claim result.size == 8
+  claim every growth: Growth { result[Int(growth)] == fit(growth, points) }
+
+  Growth.all.map(growth => fit(growth, points))
+}
+
 // Fits a straight line, by least squares, to the counts' ratio to the curve.
 fn fit(growth: Growth, points: [Point]) -> Fit {
   require points.size >= 3
+
+  claim result.growth == growth
 
   ratios = log_ratios(growth, points)
   count = F64(points.size)

@@ -17,6 +17,43 @@ type Pace = keeps_within | unclear | pulls_away
 
 // Judges a claim by samples whose sizes rise.
 fn judge(claimed: Growth, samples: [Sample]) -> Verdict {
+  spec compared = compared_points(claimed, samples)
+
+  claim (result is :too_few_sizes) == not can_fit(plot(samples))
+  claim if can_fit(plot(samples)) and not can_fit(compared) { result is :exceeded(none) }
+
+  // Otherwise all eight curves are scored, and the claims on `decide` cover the verdict.
+  claim if can_fit(plot(samples)) and can_fit(compared) {
+    result == decide(
+      claimed,
+      fit_all(compared),
+      pace(claimed, compared),
+      pace(claimed, last_points(compared)),
+    )
+  }
+
+  // A claim never passes if any steeper curve scores as well as the one that's named.
+  claim if result is :holds(named) {
+    can_fit(compared) and every steeper: Growth {
+      if Int(steeper) > Int(claimed) {
+        fit(steeper, compared).drift.abs() > fit(named, compared).drift.abs()
+      }
+    }
+  }
+
+  // If any other curve ties with the closest, the verdict is inconclusive.
+  claim if can_fit(plot(samples)) and can_fit(compared) {
+    every best: Growth, other: Growth {
+      if other != best
+          and is_closest(best, compared)
+          and fits_as_well(fit(other, compared), fit(best, compared)) {
+        result is :inconclusive(_, _)
+      }
+    }
+  }
+
+  claim if claimed is :exponential { result is not :exceeded(_) }
+
   plotted = plot(samples)
   if not can_fit(plotted) { return :too_few_sizes }
 
@@ -26,8 +63,29 @@ fn judge(claimed: Growth, samples: [Sample]) -> Verdict {
   points = plotted.filter(point => point.size >= cliff)
   if not can_fit(points) { return :exceeded(none) }
 
-  fits = Growth.all.map(growth => fit(growth, points))
+  // These steps keep the proof quick.
+  prove identical(points, compared)
+  fits = fit_all(points)
+  spec closest = closest_fit(fits)
+  prove closest == fit(closest.growth, compared)
+  prove every growth: Growth { fits.has(fit(growth, compared)) }
+  prove every growth: Growth {
+    if is_closest(growth, compared) { fit(growth, compared).drift.abs() == closest.drift.abs() }
+  }
+
   decide(claimed, fits, pace(claimed, points), pace(claimed, last_points(points)))
+}
+
+// The points on which the curves are compared.
+spec fn compared_points(claimed: Growth, samples: [Sample]) -> [Point] {
+  cliff = last_cliff(claimed, samples) else 0
+  plot(samples).filter(point => point.size >= cliff)
+}
+
+spec fn is_closest(growth: Growth, points: [Point]) -> Bool {
+  3 <= points.size <= 1 << 48 and every other: Growth {
+    fit(growth, points).drift.abs() <= fit(other, points).drift.abs()
+  }
 }
 
 // A cliff is a size at which the counts' ratio to the claimed curve leaps to over five times its
@@ -71,6 +129,7 @@ fn decide(claimed: Growth, fits: [Fit], overall: Pace, lately: Pace) -> Verdict 
   }
 
   claim if result is :inconclusive(flatter, steeper) { Int(flatter) < Int(steeper) }
+  claim result is not :too_few_sizes
 
   // A claim never passes if a steeper curve is as close as any, or if the counts are leaving it.
   claim if result is :holds(named) {
