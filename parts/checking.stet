@@ -53,11 +53,15 @@ pub fn check<E>(claimed: Growth, run: fn(Int) -> Int fails E, plan: Plan = Plan 
   claim if succeeds and result.verdict is :holds(closest) { Int(closest) <= Int(claimed) }
   claim if succeeds and result.holds() { result.samples.size >= 6 }
   claim if succeeds {
-    (result.breaks_at is not none) == rules_out(result.verdict, claimed)
+    (result.breaks_at is not none) == match result.verdict {
+      :exceeded(_) => true
+      :inconclusive(flatter, steeper) => Int(claimed) < Int(flatter) < Int(steeper)
+      else => false
+    }
   }
 
   claim if succeeds and result.breaks_at is some(size) {
-    any sample in result.samples { sample.size == size }
+    is_breaking_size(size, claimed, result.samples)
   }
 
   samples = measure(plan, :growing, run)
@@ -69,11 +73,18 @@ pub fn check<E>(claimed: Growth, run: fn(Int) -> Int fails E, plan: Plan = Plan 
 // The smallest size such that a check which ended there, or at any later one, would have ruled the
 // claim out. There are a few hundred samples at most, so each shorter check is simply judged again.
 fn breaking_size(claimed: Growth, samples: [Sample]) -> Count {
-  claim any sample in samples { sample.size == result }
+  claim if rules_out(judge(claimed, samples), claimed) {
+    is_breaking_size(result, claimed, samples)
+  }
 
   if samples.is_empty() { panic("it takes samples to rule a claim out") }
   var first = samples.size - 1
-  while first > 0 and rules_out(judge(claimed, samples[..first]), claimed) { first -= 1 }
+  while first > 0 and rules_out(judge(claimed, samples[..first]), claimed) {
+    invariant every count in first + 1..samples.size { is_ruled_out_by(samples[..count], claimed) }
+
+    first -= 1
+  }
+
   samples[first].size
 }
 
@@ -83,4 +94,18 @@ fn rules_out(verdict: Verdict, claimed: Growth) -> Bool {
     :inconclusive(flatter, _) => Int(flatter) > Int(claimed)
     :holds(_) | :too_few_sizes => false
   }
+}
+
+// A check that ended at this size, or at any later one, would have ruled the claim out. One that
+// ended just before it wouldn't have.
+spec fn is_breaking_size(size: Int, claimed: Growth, samples: [Sample]) -> Bool {
+  any at in 0..samples.size {
+    samples[at].size == size
+      and (every count in at + 1..=samples.size { is_ruled_out_by(samples[..count], claimed) })
+      and not is_ruled_out_by(samples[..at], claimed)
+  }
+}
+
+spec fn is_ruled_out_by(samples: [Sample], claimed: Growth) -> Bool {
+  samples.size <= 1 << 48 and rules_out(judge(claimed, samples), claimed)
 }
