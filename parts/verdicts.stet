@@ -128,6 +128,19 @@ fn decide(claimed: Growth, fits: [Fit], overall: Pace, lately: Pace) -> Verdict 
       }
   }
 
+  // If several curves tie with the closest, the one that's named is the closest of them.
+  claim if has_tie and result is :inconclusive(flatter, steeper) {
+    any named in fits {
+      named.growth != best.growth
+        and (named.growth == flatter or named.growth == steeper)
+        and every other in fits {
+          if other.growth != best.growth and fits_as_well(other, best) {
+            named.drift.abs() <= other.drift.abs()
+          }
+        }
+    }
+  }
+
   claim if result is :inconclusive(flatter, steeper) { Int(flatter) < Int(steeper) }
   claim result is not :too_few_sizes
 
@@ -145,6 +158,27 @@ fn decide(claimed: Growth, fits: [Fit], overall: Pace, lately: Pace) -> Verdict 
   claim if not has_tie and overall == lately {
     (if overall is :keeps_within and Int(best.growth) <= Int(claimed) { result is :holds(_) })
       and if overall is :pulls_away { result is :exceeded(_) }
+  }
+
+  // Counts that fit a steeper curve best break the claim, unless they've since leveled off.
+  claim if not has_tie and Int(best.growth) > Int(claimed) {
+    result
+      == if lately is :keeps_within {
+        :inconclusive(claimed, best.growth)
+      } else {
+        :exceeded(best.growth)
+      }
+  }
+
+  // The last few sizes can't overrule the rest, or the rest them.
+  claim if not has_tie and Int(best.growth) <= Int(claimed) and claimed is not :exponential {
+    match (overall, lately) {
+      (:pulls_away, :pulls_away) | (:pulls_away, :unclear) => result is :exceeded(none)
+      (:pulls_away, :keeps_within) | (_, :pulls_away) => result is :inconclusive(flatter, steeper)
+        and flatter == best.growth
+        and Int(steeper) == Int(claimed) + 1
+      else => result is :holds(_)
+    }
   }
 
   closest = closest_fit(fits)
@@ -182,6 +216,20 @@ fn fits_as_well(other: Fit, closest: Fit) -> Bool {
     other.drift.abs() <= 2 * closest.drift.abs() + 3 * closest.noise
   }
 
+  // Unless they're erratic, the counts have to lie between the curves or within the noise of both.
+  spec lies_between = other.drift * closest.drift < 0
+  spec noise = 3 * closest.noise
+  claim if closest.is_erratic or other.drift.abs() <= noise { result }
+  claim if not closest.is_erratic and lies_between {
+    result
+      == (other.drift.abs() <= 2 * closest.drift.abs()
+        or other.drift.abs() - closest.drift.abs() <= noise)
+  }
+
+  claim if not closest.is_erratic and not lies_between and other.drift.abs() > closest.drift.abs() {
+    result == (other.drift.abs() <= noise)
+  }
+
   is_between = other.drift.sign() != closest.drift.sign()
   slack = max(closest.drift.abs(), closest.margin())
   reach = if is_between { closest.drift.abs() + slack } else { slack }
@@ -199,6 +247,14 @@ fn between(a: Growth, b: Growth) -> Verdict {
 // n log n - n, gain less than that, and a whole missing logarithm gains more.
 fn pace(claimed: Growth, points: [Point]) -> Pace {
   require points.size >= 3
+
+  // The counts gain on the claim by `gain`, give or take `noise`, and `log_gain` is a factor of log
+  // n.
+  spec gain = fit(claimed, points).drift
+  spec noise = 3 * fit(claimed, points).noise
+  spec log_gain = fit(:constant, points).drift - fit(:logarithmic, points).drift
+  claim (result is :pulls_away) == (claimed is not :exponential and gain - noise > log_gain / 2)
+  claim (result is :keeps_within) == (claimed is :exponential or gain + noise < log_gain / 2)
 
   if claimed is :exponential { return :keeps_within }
 
