@@ -43,6 +43,8 @@ const fewest_points = 6
 
 // Plots the large samples, less their fixed overhead.
 fn plot(samples: [Sample]) -> List<Point> {
+  claim result.map(point => point.size) == large_samples(samples).map(sample => sample.size)
+
   first = samples.first() else return []
   large = large_samples(samples)
   overhead = fixed_overhead(first, large)
@@ -52,6 +54,13 @@ fn plot(samples: [Sample]) -> List<Point> {
 // The samples that say most about growth are those from the square root of the largest size on.
 // Below that, lower-order terms would drown out the leading one.
 fn large_samples(samples: [Sample]) -> List<Sample> {
+  // The square root is rounded down.
+  claim if samples.last() is some(last) {
+    result == samples.filter(
+      sample => sample.size >= 2 and (sample.size + 1) * (sample.size + 1) > last.size
+    )
+  }
+
   largest = samples.last() else return []
   samples.filter(sample => sample.size >= max(largest.size.isqrt(), 2))
 }
@@ -65,6 +74,14 @@ fn to_point(sample: Sample, overhead: Count = 0) -> Point {
 // The cost of a tiny input is nearly all setup, which would make `10_000 + n` look flatter than n.
 // It's left in if the counts jitter close to it, since taking it off would magnify the jitter.
 fn fixed_overhead(first: Sample, large: [Sample]) -> Count {
+  claim result == 0 or (first.size <= 4 and result == first.steps)
+
+  // Taking it off never wipes out a count.
+  claim result == 0 or every sample in large { sample.steps > result }
+  claim if first.size <= 4 and every sample in large { 2 * sample.steps > 3 * first.steps } {
+    result == first.steps
+  }
+
   is_far_above = large.all(sample => sample.steps - first.steps > first.steps / 2)
   is_steadily_above = large.all(sample => sample.steps > first.steps)
     and large.map(sample => sample.steps).is_sorted()
@@ -74,6 +91,8 @@ fn fixed_overhead(first: Sample, large: [Sample]) -> Count {
 
 // Whether there are enough points, over a wide enough range of sizes, to compare curves.
 fn can_fit(points: [Point]) -> Bool {
+  claim result == (points.size >= 6 and points[points.size - 1].size >= 2 * points[0].size)
+
   points.size >= fewest_points and points[points.size - 1].size / 2 >= points[0].size
 }
 

@@ -42,4 +42,63 @@ test "a few sizes, or a narrow range of them, can't be fitted" {
   expect can_fit(points_of(n => n))
 }
 
-expect "{Growth.linearithmic}" == "O(n log n)"
+fn linear_at(sizes: [Count]) -> List<Sample> { sizes.map(size => Sample { size, steps: size }) }
+
+test "it takes six sizes, the largest of them twice the smallest" {
+  expect can_fit(plot(linear_at([100, 101, 102, 103, 104, 200])))
+  expect not can_fit(plot(linear_at([100, 101, 102, 103, 104, 199])))
+  expect not can_fit(plot(linear_at([100, 101, 102, 103, 200])))
+}
+
+test "the sizes that count start at the square root of the largest, and never below 2" {
+  expect plot(linear_at([1, 9, 10, 11, 120])).map(point => point.size) == [10, 11, 120]
+  expect plot(linear_at([1, 9, 10, 11, 121])).map(point => point.size) == [11, 121]
+  expect plot(linear_at([0, 1, 2, 3])).map(point => point.size) == [2, 3]
+}
+
+test "the first count is only setup cost at size 4 or below" {
+  first_size = each(0..=6)
+  samples = [Sample { size: first_size, steps: 1_000 }, Sample { size: 100, steps: 3_000 }]
+  steps = if first_size <= 4 { 2_000.0 } else { 3_000.0 }
+  expect plot(samples).map(point => point.log_steps) == [steps.ln()]
+}
+
+fn setup_taken_from(counts: [Count]) -> Count {
+  fixed_overhead(Sample { size: 1, steps: 100 }, counts.map(steps => Sample { size: 9, steps }))
+}
+
+test "setup cost is taken off counts that are over half as much again, or never fall" {
+  expect setup_taken_from([200, 151, 300]) == 100
+  expect setup_taken_from([200, 150, 300]) == 0
+  expect setup_taken_from([101, 101, 102]) == 100
+  expect setup_taken_from([100, 101, 102]) == 0
+  expect setup_taken_from([101, 103, 102]) == 0
+}
+
+test "a count of 0 is plotted as 1" {
+  expect to_point(Sample { size: 9, steps: each(0, 1) }).log_steps == 0.0
+}
+
+// Counts that swing above and below a constant, by a factor that's given in percent.
+fn swinging(percent: Int) -> List<Point> {
+  List.filled_by(200, i => {
+    steps = if i % 2 == 0 { 10_000 * percent } else { 100_000_000 / percent }
+    to_point(Sample { size: 100 + i, steps })
+  })
+}
+
+test "erratic means typically off by more than a factor of 2" {
+  expect not fit(:constant, swinging(195)).is_erratic
+  expect fit(:constant, swinging(205)).is_erratic
+}
+
+test "drift and noise are a regression's slope and standard error" {
+  // In powers of 2, these are (1, 1), (2, 3), (3, 2), (4, 5) and (5, 4). By hand, the slope is 0.8
+  // and its standard error is sqrt(3.6 / 3 / 10).
+  counts = [(2, 2), (4, 8), (8, 4), (16, 32), (32, 16)]
+  score = fit(:constant, counts.map(((size, steps)) => to_point(Sample { size, steps })))
+  expect (score.drift, score.noise) == (8_000, 3_464)
+}
+
+expect Growth.all.map(growth => "{growth}").join(" ")
+  == "O(1) O(log n) O(sqrt n) O(n) O(n log n) O(n^2) O(n^3) O(c^n)"

@@ -64,7 +64,7 @@ fn judge(claimed: Growth, samples: [Sample]) -> Verdict {
   if not can_fit(points) { return :exceeded(none) }
 
   // These steps keep the proof quick.
-  prove identical(points, compared)
+  prove identical(points, compared) and can_fit(compared)
   fits = fit_all(points)
   spec closest = closest_fit(fits)
   prove closest == fit(closest.growth, compared)
@@ -73,7 +73,9 @@ fn judge(claimed: Growth, samples: [Sample]) -> Verdict {
     if is_closest(growth, compared) { fit(growth, compared).drift.abs() == closest.drift.abs() }
   }
 
-  decide(claimed, fits, pace(claimed, points), pace(claimed, last_points(points)))
+  verdict = decide(claimed, fits, pace(claimed, points), pace(claimed, last_points(points)))
+  prove if verdict is :holds(named) { fit(named, compared) == closest }
+  verdict
 }
 
 // The points on which the curves are compared.
