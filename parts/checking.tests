@@ -29,6 +29,23 @@ test "a tie isn't a pass, and its text names both curves" {
   expect "{check(:cubic, n => n * n.isqrt(), plan)}" == "O(n^3) {tie}, and either would keep it"
 }
 
+test "a tie between the claim and a flatter curve would keep it either way" {
+  report = GrowthReport {
+    claimed: :linear,
+    verdict: :inconclusive(:square_root, :linear),
+    breaks_at: none,
+    samples: [],
+  }
+
+  expect "{report}"
+    == "O(n) is inconclusive at no sizes: O(sqrt n) and O(n) fit about equally well, and either would keep it"
+}
+
+test "counts that pull away from the claim are reported without a curve" {
+  report = check(:constant, n => if n < 50 { 1 } else { 9 }, Plan { max_size: 50 })
+  expect "{report}" == "O(1) stops holding at size 50: the counts pull away from it"
+}
+
 test "too small a plan isn't a pass" {
   report = check(:linear, n => n, Plan { budget: 6 })
   expect not report.holds()
@@ -89,4 +106,21 @@ test "a leap that's been seen before isn't a cliff" {
 test "a steep curve isn't taken for a cliff" {
   base = each(2, 3, 4)
   expect check(:linear, n => base.pow(n)).verdict == :exceeded(:exponential)
+}
+
+test "a leap has to be to over five times the claimed curve" {
+  (claimed, power) = each((Growth.constant, 0), (:linear, 1), (:quadratic, 2), (:cubic, 3))
+  scale = each(1, 2, 3, 6, 100)
+  plan = Plan { max_size: each(1_000..1_004), budget: Int.max_value() }
+  extra = each(0, 1)
+  report = check(claimed, n => {
+    steps = scale * n.pow(power)
+    if n < plan.max_size { steps } else { 5 * steps + extra * steps.ceil_div(1_000) }
+  }, plan)
+
+  if extra == 0 {
+    expect last_cliff(claimed, report.samples) is none and report.breaks_at is none
+  } else {
+    expect report.verdict == :exceeded(none) and report.breaks_at == plan.max_size
+  }
 }

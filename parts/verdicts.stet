@@ -101,7 +101,7 @@ fn last_cliff(claimed: Growth, samples: [Sample]) -> Count? {
   for i in 1..points.size {
     // Counts that were climbing already have to leap further, or a steep curve would be all cliffs.
     threshold = highest + cliff_factor.ln() + (highest - ratios[0])
-    if ratios[i..].all(ratio => ratio > threshold) { cliff = points[i].size }
+    if ratios[i..].all(ratio => ratio > threshold + rounding_error) { cliff = points[i].size }
     highest = max(highest, ratios[i])
   }
 
@@ -109,6 +109,9 @@ fn last_cliff(claimed: Growth, samples: [Sample]) -> Count? {
 }
 
 const cliff_factor = 5.0
+
+// This is more than the logarithms can be off by, so a leap of exactly that factor isn't a cliff.
+const rounding_error = 1e-12
 
 // The closest curve isn't enough to go on. The counts may lie between the claim and the next curve,
 // as n^2 log n does, or a small quadratic term may only show at the largest sizes. So this also
@@ -271,6 +274,8 @@ fn last_points(points: [Point]) -> [Point] {
   require points.size >= fewest_points
 
   claim result.size >= fewest_points
+  claim identical(result, points[points.size - result.size..])
+  claim result.size == max(6, points.count(point => point.size >= points[points.size - 1].size / 4))
 
   largest = points[points.size - 1].size
   points.last_items(max(points.count(point => point.size >= largest / 4), fewest_points))

@@ -88,3 +88,60 @@ test "no cost, or a falling one, is constant" {
 test "a budget that's spent at once passes nothing" {
   expect verdict_on(each(Growth.all), _ => 5_000_000) == :too_few_sizes
 }
+
+// The cliff in counts that are measured at sizes 100, 101 and so on, against a constant.
+fn cliff_in(counts: [Count]) -> Count? {
+  last_cliff(:constant, List.filled_by(counts.size, i => Sample {
+    size: 100 + i,
+    steps: counts[i],
+  }))
+}
+
+test cliff_in {
+  [10, 50]             => none
+  [10, 51]             => 101
+  [10, 51, 51, 99]     => 101
+  [10, 99, 99, 50]     => none  // They have to stay there.
+  [10, 2, 50]          => none  // The leap is from the highest so far.
+  [10, 20, 200]        => none  // Counts that had doubled have to leap twice as far.
+  [10, 20, 201]        => 102
+  [10, 60, 60, 99_999] => 103  // It's the last one that counts.
+}
+
+test "after a leap, it takes six sizes and a doubling to show that the counts have settled" {
+  (later_sizes, verdict) = each(
+    ([100, 101, 102, 103, 104, 200], Verdict.holds(:constant)),
+    ([100, 101, 102, 103, 104, 199], :exceeded(none)),
+  )
+
+  before = List.filled_by(10, i => Sample { size: 50 + i, steps: 1 })
+  expect judge(:constant, before + later_sizes.map(size => Sample { size, steps: 9 })) == verdict
+}
+
+// The pace against a constant of counts that follow a power of log n, which is given in percent.
+// The sizes are huge, since such a curve bends at small ones, and its bend would count as noise.
+fn pace_of_log_power(percent: Int) -> Pace {
+  pace(:constant, List.filled_by(12, i => {
+    size = 1 << (40 + i)
+    steps = (1e6 * F64(size).ln().pow(F64(percent) / 100.0)).to_int() else panic("it's small")
+    to_point(Sample { size, steps })
+  }))
+}
+
+test "counts may gain half a factor of log n on a claim" {
+  expect pace_of_log_power(45) == :keeps_within
+  expect pace_of_log_power(50) == :unclear
+  expect pace_of_log_power(55) == :pulls_away
+}
+
+test "a factorial is taken for an exponential, until it's too far from any curve" {
+  expect verdict_on(:exponential, factorial) == :holds(:exponential)
+  expect verdict_on(:cubic, factorial) == :exceeded(:exponential)
+
+  samples = List.filled_by(20, n => Sample { size: n + 1, steps: factorial(n + 1) })
+  expect judge(each(Growth.all), samples) == :inconclusive(:cubic, :exponential)
+}
+
+fn factorial(n: Int) -> Int {
+  if n <= 1 { 1 } else { n * factorial(n - 1) }
+}
