@@ -15,6 +15,7 @@ pub port UserCode {
 pub fn check_any_code(claimed: Growth, plan: Plan) -> GrowthReport {
   claim before UserCode.run(size) { may_run(size, plan) }
   claim if succeeds { records_every_run(result.samples) }
+  claim terminates
 
   // It only fails if the user's code does, or counts below zero, and the failure says which.
   claim fails == has_gone_wrong()
@@ -32,6 +33,7 @@ pub fn check_any_code(claimed: Growth, plan: Plan) -> GrowthReport {
 pub fn check_bound_of_any_code(bound: Bound, plan: Plan, spacing: Spacing) -> BoundReport {
   claim before UserCode.run(size) { may_run(size, plan) }
   claim if succeeds { records_every_run(result.samples) }
+  claim terminates
 
   // It only fails if the user's code does, or counts below zero, and the failure says which.
   claim fails == has_gone_wrong()

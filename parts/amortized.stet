@@ -42,6 +42,17 @@ pub fn check_amortized(
   // The operation that's blamed really did cost more than there was.
   claim if result.overdraft is some(found) { found.available.value() < found.steps }
 
+  // What there was is the credit before it paid, in whole steps.
+  claim if result.overdraft is some(found) {
+    found.index < operations.size
+      and is_quotient(
+        found.available.value(),
+        credit_after(operations[..found.index], allowance, opening_credit)
+          + allowance.exact_sum(found.size),
+        allowance.divisor,
+      )
+  }
+
   // The credit is kept in parts of a step, `divisor` to each, so that nothing is rounded.
   var credit = Integer.from_int(opening_credit).mul_int(allowance.divisor)
   for index, operation in operations {

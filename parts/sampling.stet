@@ -53,6 +53,11 @@ fn measure<E>(
     invariant plan.first_size == if samples.is_empty() { size } else { samples[0].size }
     invariant budget_left == plan.budget - total_steps(samples) and budget_left > 0
 
+    // No stride, past or to come, is over a quarter of the size that it's from.
+    invariant stride <= longest_stride(size)
+    invariant if samples.last() is some(last) { size - last.size <= longest_stride(last.size) }
+    invariant grows_gradually(samples)
+
     sample = run_once(size, run)
     samples.push(sample)
     if sample.steps >= budget_left or size == plan.max_size { return samples }
@@ -80,6 +85,7 @@ fn run_once<E>(size: Count, run: fn(Int) -> Int fails E) -> Sample fails E | Neg
 // leap from a run that's well within the budget to one that costs it many times over.
 fn next_stride(stride: Count, latest: Sample, highest: Count) -> Count {
   claim result >= 1
+  claim if stride <= longest_stride(latest.size) { result <= longest_stride(latest.size) }
 
   is_soaring = highest > 0 and latest.steps / 3 > highest
   wanted = if is_soaring { stride / 2 } else { min(stride, latest.size / 8) * 2 }
@@ -96,14 +102,24 @@ fn describe_sizes(samples: [Sample]) -> Text {
   }
 }
 
-// The sizes rise from the plan's first, stay within it, and were each tried with budget to spare.
+// The sizes rise from the plan's first, by one or by up to a quarter. They stay within the plan,
+// and were each tried with budget to spare.
 pub spec fn follows_plan(samples: [Sample], plan: Plan) -> Bool {
   samples.size >= 1
     and samples[0].size == plan.first_size
     and (every sample in samples { plan.first_size <= sample.size <= plan.max_size })
     and (every i in 1..samples.size { samples[i - 1].size < samples[i].size })
+    and grows_gradually(samples)
     and every i in 0..samples.size { total_steps(samples[..i]) < plan.budget }
 }
+
+spec fn grows_gradually(samples: [Sample]) -> Bool {
+  every i in 1..samples.size {
+    samples[i].size - samples[i - 1].size <= longest_stride(samples[i - 1].size)
+  }
+}
+
+spec fn longest_stride(size: Int) -> Int { max(size / 4, 1) }
 
 // The plan allows no further run.
 pub spec fn uses_up_plan(samples: [Sample], plan: Plan) -> Bool {

@@ -55,3 +55,21 @@ test "the user's own failure passes through" {
     fail Broken { size }
   }) fails Broken { size: 5 }
 }
+
+expect Plan {} == Plan { first_size: 1, max_size: 1_048_576, budget: 10_000_000 }
+
+test "a plan that starts at a large size takes full strides at once" {
+  samples = sample_all(Plan { first_size: 1_000, max_size: 2_000 }, n => n)
+  expect samples.map(sample => sample.size) == [1_000, 1_249, 1_560, 1_949, 2_000]
+}
+
+test "the stride halves when a count is over three times the highest so far" {
+  expect next_stride(100, Sample { size: 1_000, steps: 3_000 }, highest: 1_000) == 199
+  expect next_stride(100, Sample { size: 1_000, steps: 3_003 }, highest: 1_000) == 49
+}
+
+test "counts that dip and recover aren't soaring" {
+  dipping = sample_all(Plan {}, n => if n % 2 == 0 { 1 } else { 100 })
+  expect dipping.map(sample => sample.size)
+    == sample_all(Plan {}, _ => 1).map(sample => sample.size)
+}
