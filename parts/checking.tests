@@ -53,6 +53,11 @@ test "too small a plan isn't a pass" {
     == "O(n) can't be judged at just 3 sizes from 1 to 3: raise the budget or max_size"
 }
 
+test "the work in the first count isn't held against a true claim" {
+  expect check(:linear, n => n, Plan { first_size: 4, max_size: 80 }).holds()
+  expect check(:square_root, n => n.isqrt(), Plan { first_size: 4, max_size: 900 }).holds()
+}
+
 test "a plan may start at a large size" {
   plan = Plan { first_size: 1_000, max_size: 100_000, budget: Int.max_value() }
   expect check(:linear, n => n + 5, plan).verdict == :holds(:linear)
@@ -83,7 +88,7 @@ test "code that suddenly turns quadratic breaks at the first size past the turn"
 
 // It takes a few sizes past the turn to tell a bend from a change of constant factor.
 test "code that gradually turns quadratic breaks soon after the turn" {
-  (turn, size) = each((100, 214), (1_000, 2_415), (5_000, 14_355), (50_000, 167_034))
+  (turn, size) = each((100, 214), (1_000, 3_016), (5_000, 14_355), (50_000, 167_034))
   expect check(:linear, n => max(n, n * n / turn)).breaks_at == size
 }
 

@@ -35,8 +35,9 @@ const steepest_slope = 1_000_000_000
 // after allowing for the drift.
 type Fit { growth: Growth, drift: Slope, noise: Slope, is_erratic: Bool } where noise >= 0
 
-// A sample on a log-log plot.
-type Point { size: Count, log_size: F64, log_steps: F64 }
+// A sample on a log-log plot. If a count was taken off its steps as setup, `setup_size` is the size
+// at which that was measured. Otherwise it's 0.
+type Point { size: Count, log_size: F64, log_steps: F64, setup_size: Count }
 
 // Fewer points than this say too little about their own noise.
 const fewest_points = 6
@@ -47,8 +48,8 @@ fn plot(samples: [Sample]) -> List<Point> {
 
   first = samples.first() else return []
   large = large_samples(samples)
-  overhead = fixed_overhead(first, large)
-  large.map(sample => to_point(sample, overhead))
+  setup = if fixed_overhead(first, large) > 0 { first } else { no_setup }
+  large.map(sample => to_point(sample, setup))
 }
 
 // The samples that say most about growth are those from the square root of the largest size on.
@@ -66,10 +67,12 @@ fn large_samples(samples: [Sample]) -> List<Sample> {
 }
 
 // A count of 0 has no logarithm, so it's plotted as 1.
-fn to_point(sample: Sample, overhead: Count = 0) -> Point {
-  log_steps = F64(max(sample.steps - overhead, 1)).ln()
-  Point { size: sample.size, log_size: F64(sample.size).ln(), log_steps }
+fn to_point(sample: Sample, setup: Sample = no_setup) -> Point {
+  log_steps = F64(max(sample.steps - setup.steps, 1)).ln()
+  Point { size: sample.size, log_size: F64(sample.size).ln(), log_steps, setup_size: setup.size }
 }
+
+const no_setup = Sample { size: 0, steps: 0 }
 
 // The cost of a tiny input is nearly all setup, which would make `10_000 + n` look flatter than n.
 // It's left in if the counts jitter close to it, since taking it off would magnify the jitter.
@@ -141,15 +144,22 @@ fn log_ratios(growth: Growth, points: [Point]) -> List<F64> {
   points.map(point => {
     point.log_steps - match growth {
       :constant => 0.0
-      :logarithmic => point.log_size.ln()
-      :square_root => point.log_size / 2.0
-      :linear => point.log_size
-      :linearithmic => point.log_size + point.log_size.ln()
-      :quadratic => 2.0 * point.log_size
-      :cubic => 3.0 * point.log_size
+      :logarithmic => log_rise(point, n => n.ln())
+      :square_root => log_rise(point, n => n.sqrt())
+      :linear => log_rise(point, n => n)
+      :linearithmic => log_rise(point, n => n * n.ln())
+      :quadratic => log_rise(point, n => n * n)
+      :cubic => log_rise(point, n => n * n * n)
       :exponential => rate * F64(point.size - points[0].size)
     }
   })
+}
+
+// The logarithm of how far a curve rises from the setup's size to the point's. The count that was
+// taken off as setup holds some real work too, and n - 4 would look steeper than a plain n.
+fn log_rise(point: Point, curve: fn(F64) -> F64) -> F64 {
+  start = if point.setup_size == 0 { 0.0 } else { curve(F64(point.setup_size)) }
+  (curve(F64(point.size)) - start).ln()
 }
 
 // The exponential's base comes from the first half of the points, so it has to predict the rest. It

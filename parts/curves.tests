@@ -1,7 +1,8 @@
 fn points_of(run: fn(Int) -> Int) -> List<Point> { plot(measure(Plan {}, :growing, run)) }
 
 test "drift is the power of n that the curve is missing" {
-  points = points_of(n => 7 * n * n)
+  // The count at size 0 is 0, so nothing is taken off as setup.
+  points = plot(measure(Plan { first_size: 0 }, :growing, n => 7 * n * n))
   expect (fit(:linear, points).drift - 10_000).abs() < 10
   expect fit(:quadratic, points).drift.abs() < 10
   expect (fit(:cubic, points).drift + 10_000).abs() < 10
@@ -24,6 +25,14 @@ test "an exponential doesn't pass for a polynomial" {
 test "fixed setup costs don't hide growth" {
   setup = each(1_000, 10_000, 50_000)
   expect fit(:linear, points_of(n => setup + n)).drift.abs() < 10
+}
+
+test "a curve still fits exactly when the setup's count holds some real work" {
+  (growth, power) = each((Growth.linear, 1), (:quadratic, 2), (:cubic, 3))
+  plan = Plan { first_size: each(0..=4), max_size: 50 }
+  setup = each(0, 1_000)
+  score = fit(growth, plot(measure(plan, :growing, n => setup + 7 * n.pow(power))))
+  expect (score.drift, score.noise) == (0, 0)
 }
 
 test "jitter around a fixed cost isn't magnified" {

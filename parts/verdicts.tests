@@ -13,7 +13,7 @@ fn typical_count(growth: Growth, n: Int) -> Int {
     :logarithmic => lg(n)
     :square_root => n.isqrt()
     :linear => 3 * n + 2
-    :linearithmic => n * lg(n - 1) - (1 << lg(n - 1)) + 1
+    :linearithmic => if n == 0 { 0 } else { n * lg(n - 1) - (1 << lg(n - 1)) + 1 }
     :quadratic => n * (n - 1) / 2
     :cubic => n * (n + 1) * (n + 2) / 6
     :exponential => (1 << n) - 1
@@ -27,6 +27,23 @@ test "every curve is told from every other" {
   setup = each(0, 500)
   verdict = verdict_on(claimed, n => setup + scale * typical_count(actual, n))
   expect verdict == if Int(actual) <= Int(claimed) { :holds(actual) } else { :exceeded(actual) }
+}
+
+test "a small plan never rules out a true claim, and from size 10 on never passes a false one" {
+  actual = each(Growth.all)
+  for first_size in 0..=5 {
+    for max_size in [7, 10, 16, 25, 40, 64, 100, 300, 900] {
+      samples = measure(Plan { first_size, max_size }, :growing, n => typical_count(actual, n))
+      for claimed in Growth.all {
+        verdict = judge(claimed, samples)
+        if Int(actual) <= Int(claimed) {
+          expect not rules_out(verdict, claimed)
+        } else if max_size >= 10 {
+          expect verdict is not :holds(_)
+        }
+      }
+    }
+  }
 }
 
 test "the steps of an array that doubles don't hide its curve" {
