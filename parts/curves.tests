@@ -22,6 +22,20 @@ test "an exponential doesn't pass for a polynomial" {
   expect fit(:exponential, points_of(n => n.pow(power))).drift < -10_000
 }
 
+test "an exponential's base comes from the first half of the points" {
+  counts = [1, 5, 16, 16, 16]
+  points = List.filled_by(counts.size, i => to_point(Sample { size: 100 + i, steps: counts[i] }))
+
+  // The base is 4, so it predicts 1, 4, 16, 64 and 256.
+  percents = log_ratios(:exponential, points).map(ratio => (ratio.exp() * 100.0).round())
+  expect percents == [100.0, 125.0, 100.0, 25.0, 6.0]
+}
+
+test "an exponential rises at least as much as a cubic over the first half" {
+  points = [10, 20, 30].map(size => to_point(Sample { size, steps: 64 }))
+  expect log_ratios(:exponential, points).map(ratio => ratio.exp().round()) == [64.0, 8.0, 1.0]
+}
+
 test "fixed setup costs don't hide growth" {
   setup = each(1_000, 10_000, 50_000)
   expect fit(:linear, points_of(n => setup + n)).drift.abs() < 10

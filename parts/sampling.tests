@@ -11,6 +11,7 @@ test "large sizes are odd and even in turn" {
 }
 
 test "a budget that's spent to the last step allows no further run" {
+  expect sample_all(Plan { budget: 1 }, _ => 1).size == 1
   expect sample_all(Plan { budget: 30 }, _ => 10).size == 3
   expect sample_all(Plan { budget: 31 }, _ => 10).size == 4
 }
@@ -66,6 +67,7 @@ test "a plan that starts at a large size takes full strides at once" {
 test "the stride halves when a count is over three times the highest so far" {
   expect next_stride(100, Sample { size: 1_000, steps: 3_000 }, highest: 1_000) == 199
   expect next_stride(100, Sample { size: 1_000, steps: 3_003 }, highest: 1_000) == 49
+  expect next_stride(102, Sample { size: 1_000, steps: 6 }, highest: 1) == 51
 }
 
 test "counts that dip and recover aren't soaring" {
