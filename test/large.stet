@@ -1,0 +1,23 @@
+// Runs each check on a large input, with a fault at its very end.
+import growth { Bound, Plan, Sample }
+
+const size = 1_000_000
+
+fn main() {
+  every_size = Plan { max_size: size, budget: Int.max_value() }
+  bound = growth.check_bound(Bound { linear: 1 }, n => n + n / size, every_size, :every_size)
+  if bound.violation?.size != size or bound.samples.size != size { panic("{bound}") }
+
+  // Each operation saves a step, and the last spends one more than they all saved.
+  operations = List.filled_by(size, i => {
+    Sample { size: i, steps: if i < size - 1 { 1 } else { size + 2 } }
+  })
+
+  amortized = growth.check_amortized(Bound { constant: 2 }, operations)
+  if amortized.overdraft?.index != size - 1 { panic("{amortized}") }
+
+  largest = Int.max_value()
+  widest = Plan { max_size: largest, budget: largest }
+  report = growth.check(:constant, n => if n < largest { 1 } else { 6 }, widest)
+  if report.breaks_at != largest { panic("{report}") }
+}
