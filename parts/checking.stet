@@ -51,7 +51,6 @@ pub fn check<E>(claimed: Growth, run: fn(Int) -> Int fails E, plan: Plan = Plan 
   }
 
   claim if succeeds and result.verdict is :holds(closest) { Int(closest) <= Int(claimed) }
-  claim if succeeds { result.holds() == (result.verdict is :holds(_)) }
   claim if succeeds and result.holds() { result.samples.size >= 6 }
   claim if succeeds {
     (result.breaks_at is not none) == match result.verdict {

@@ -56,6 +56,8 @@ fn measure<E>(
     // No stride, past or to come, is over a quarter of the size that it's from.
     invariant stride <= longest_stride(size)
     invariant if samples.last() is some(last) { size - last.size <= longest_stride(last.size) }
+
+    // So each new sample keeps the growth gradual.
     invariant grows_gradually(samples)
 
     sample = run_once(size, run)

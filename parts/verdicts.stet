@@ -63,17 +63,21 @@ fn judge(claimed: Growth, samples: [Sample]) -> Verdict {
   points = plotted.filter(point => point.size >= cliff)
   if not can_fit(points) { return :exceeded(none) }
 
-  // These steps keep the proof quick.
+  // These steps tie the list that `decide` is given to the curves that the claims are about.
   prove identical(points, compared) and can_fit(compared)
   fits = fit_all(points)
   spec closest = closest_fit(fits)
   prove closest == fit(closest.growth, compared)
+
+  // No curve is missing, so the closest in the list is the closest of all.
   prove every growth: Growth { fits.has(fit(growth, compared)) }
   prove every growth: Growth {
     if is_closest(growth, compared) { fit(growth, compared).drift.abs() == closest.drift.abs() }
   }
 
   verdict = decide(claimed, fits, pace(claimed, points), pace(claimed, last_points(points)))
+
+  // Without this step, the proof about a pass takes ten times as long.
   prove if verdict is :holds(named) { fit(named, compared) == closest }
   verdict
 }
