@@ -18,7 +18,7 @@
 - Two curves tie if the counts lie between them and the second is at most twice as far off as the first, or is only further off by the noise. They also tie if both are within the noise, which is taken as three standard errors. If several tie with the closest, the next closest is named. Counts that are typically off by more than a factor of 2 are always a tie.
 - A claim is broken by counts that steadily gain on it by over half a factor of log n, even if no steeper curve is closer. So n^2 log n isn't quadratic.
 - If the last few sizes disagree with the rest about a claim, the verdict is inconclusive, and names a curve on each side of it. Those are the sizes from a quarter of the largest on, and at least six.
-- If the counts leap to over five times what the claim predicts and stay there, only the sizes from the last such leap on are compared. The prediction is from the highest that they've been against the claimed curve, and counts that had already gained on it by some factor have to leap that much further. If those are too few to compare, the claim is exceeded, with no curve named.
+- If the counts leap to over five times what the claim predicts and stay there, only the sizes from the last such leap on are compared. If those are too few to compare, the claim is exceeded, with no curve named. The prediction is from the highest that they've been against the claimed curve, and counts that had already gained on it by some factor have to leap that much further.
 - If the plan starts at size 4 or below, the first count is taken as setup cost, and left out of the others when they're clearly above it. That's when they're all over one and a half times it, or are all above it and never fall. Each curve is then measured from that first size too.
 - `breaks_at` is the smallest size at which the check could have ended, there or at any later size, and still ruled the claim out. After a gradual bend, that's about two or three times the size at which the bend began.
 - `:exponential` has any base, and also covers whatever is steeper, so that claim is never exceeded. An explicit bound has no exponential term.
