@@ -129,3 +129,8 @@ test "a leap has to be to over five times the claimed curve" {
     expect report.verdict == :exceeded(none) and report.breaks_at == plan.max_size
   }
 }
+
+test "an extra logarithm doesn't pass on a plan that starts at size 2" {
+  plan = Plan { first_size: 2, max_size: 1_000 }
+  expect check(:linearithmic, n => n * n.bit_width().pow(2), plan).verdict == :exceeded(none)
+}
