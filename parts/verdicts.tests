@@ -151,6 +151,18 @@ test "counts may gain half a factor of log n on a claim" {
   expect pace_of_log_power(55) == :pulls_away
 }
 
+test "the gain that's allowed is the same wherever the plan starts" {
+  (claimed, power) = each((Growth.quadratic, 2), (:cubic, 3))
+  plan = Plan { first_size: each(0..=8), max_size: each(300, 1_000, 5_000), budget: 1 << 60 }
+  (log_power, verdict) = each((0.4, Verdict.holds(claimed)), (0.6, :exceeded(none)))
+  samples = measure(plan, :growing, n => {
+    steps = 100.0 * F64(n).powi(power) * F64(max(n, 1)).ln().pow(log_power)
+    1 + (steps.to_int() else panic("it's small"))
+  })
+
+  expect judge(claimed, samples) == verdict
+}
+
 test "a factorial is taken for an exponential, until it's too far from any curve" {
   expect verdict_on(:exponential, factorial) == :holds(:exponential)
   expect verdict_on(:cubic, factorial) == :exceeded(:exponential)
