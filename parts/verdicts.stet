@@ -257,20 +257,28 @@ fn between(a: Growth, b: Growth) -> Verdict {
 fn pace(claimed: Growth, points: [Point]) -> Pace {
   require points.size >= 3
 
-  // The counts gain on the claim by `gain`, give or take `noise`, and `log_gain` is a factor of log
-  // n.
+  // The counts gain on the claim by `gain`, give or take `noise`.
   spec gain = fit(claimed, points).drift
   spec noise = 3 * fit(claimed, points).noise
-  spec log_gain = fit(:constant, points).drift - fit(:logarithmic, points).drift
+  spec log_gain = drift_of_log(points)
   claim (result is :pulls_away) == (claimed is not :exponential and gain - noise > log_gain / 2)
   claim (result is :keeps_within) == (claimed is :exponential or gain + noise < log_gain / 2)
 
   if claimed is :exponential { return :keeps_within }
 
-  tolerance = (fit(:constant, points).drift - fit(:logarithmic, points).drift) / 2
+  tolerance = drift_of_log(points) / 2
   against = fit(claimed, points)
   if against.drift - against.margin() > tolerance { return :pulls_away }
   if against.drift + against.margin() < tolerance { :keeps_within } else { :unclear }
+}
+
+// The drift that one factor of log n makes at these sizes. It's a plain log n whatever was taken
+// off as setup, since one that's measured from the setup's size is steeper.
+fn drift_of_log(points: [Point]) -> Int {
+  require points.size >= 3
+
+  level = points.map(point => to_point(Sample { size: point.size, steps: 1 }))
+  -fit(:logarithmic, level).drift
 }
 
 // The points from a quarter of the largest size on, or more if those are too few.
