@@ -134,3 +134,19 @@ test "an extra logarithm doesn't pass on a plan that starts at size 2" {
   plan = Plan { first_size: 2, max_size: 1_000 }
   expect check(:linearithmic, n => n * n.bit_width().pow(2), plan).verdict == :exceeded(none)
 }
+
+test "a setup cost doesn't hide a quadratic loop when the smallest sizes don't show it" {
+  expect check(:linear, n => if n < 2 { 0 } else { 300_000 + n * n }).verdict
+    == :exceeded(:quadratic)
+  expect check(:linear, n => 300_000 + n * n, Plan { first_size: 5 }).verdict
+    == :exceeded(:quadratic)
+
+  small = Plan { first_size: 4, max_size: 10 }
+  expect check(:constant, n => 1_000 + n * n, small).verdict == :exceeded(:quadratic)
+}
+
+test "a sliding window is linear, though it counts nothing until it fits" {
+  (width, max_size) = each((8, 100), (32, 1_000), (256, 1 << 20))
+  report = check(:linear, n => max(n - width + 1, 0) * width, Plan { max_size })
+  expect report.verdict == :holds(:linear)
+}
