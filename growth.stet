@@ -5,7 +5,8 @@ pub module
 
 import big { Integer }
 
-part parts/sampling, parts/bounds, parts/amortized, parts/curves, parts/verdicts, parts/checking
+part parts/sampling, parts/bounds, parts/amortized
+part parts/curves, parts/offsets, parts/verdicts, parts/checking
 
 must only panic explicitly
 

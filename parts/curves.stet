@@ -35,9 +35,9 @@ const steepest_slope = 1_000_000_000
 // after allowing for the drift.
 type Fit { growth: Growth, drift: Slope, noise: Slope, is_erratic: Bool } where noise >= 0
 
-// A sample on a log-log plot. If a count was taken off its steps as setup, `setup_size` is the size
-// at which that was measured. Otherwise it's 0.
-type Point { size: Count, log_size: F64, log_steps: F64, setup_size: Count }
+// A sample on a log-log plot. If `log_steps` is of the difference from another count, which was
+// taken as setup, `setup_size` is the size at which that was measured. Otherwise it's 0.
+type Point { size: Count, steps: Count, log_size: F64, log_steps: F64, setup_size: Count }
 
 // Fewer points than this say too little about their own noise.
 const fewest_points = 6
@@ -69,7 +69,13 @@ fn large_samples(samples: [Sample]) -> List<Sample> {
 // A count of 0 has no logarithm, so it's plotted as 1.
 fn to_point(sample: Sample, setup: Sample = no_setup) -> Point {
   log_steps = F64(max(sample.steps - setup.steps, 1)).ln()
-  Point { size: sample.size, log_size: F64(sample.size).ln(), log_steps, setup_size: setup.size }
+  Point {
+    size: sample.size,
+    steps: sample.steps,
+    log_size: F64(sample.size).ln(),
+    log_steps,
+    setup_size: setup.size,
+  }
 }
 
 const no_setup = Sample { size: 0, steps: 0 }
@@ -155,11 +161,11 @@ fn log_ratios(growth: Growth, points: [Point]) -> List<F64> {
   })
 }
 
-// The logarithm of how far a curve rises from the setup's size to the point's. The count that was
-// taken off as setup holds some real work too, and n - 4 would look steeper than a plain n.
+// The logarithm of how far a curve rises between the setup's size and the point's. The count that
+// was taken off as setup holds some real work too, and n - 4 would look steeper than a plain n.
 fn log_rise(point: Point, curve: fn(F64) -> F64) -> F64 {
   start = if point.setup_size == 0 { 0.0 } else { curve(F64(point.setup_size)) }
-  (curve(F64(point.size)) - start).ln()
+  (curve(F64(point.size)) - start).abs().ln()
 }
 
 // The exponential's base comes from the first half of the points, so it has to predict the rest. It

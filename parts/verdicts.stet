@@ -60,7 +60,7 @@ fn judge(claimed: Growth, samples: [Sample]) -> Verdict {
   // No curve fits across a cliff. So the claim is judged by what follows it, and is broken unless
   // that's enough to show that the counts have settled.
   cliff = last_cliff(claimed, samples) else 0
-  points = plotted.filter(point => point.size >= cliff)
+  points = without_offset(plotted.filter(point => point.size >= cliff))
   if not can_fit(points) { return :exceeded(none) }
 
   // These steps tie the list that `decide` is given to the curves that the claims are about.
@@ -85,7 +85,7 @@ fn judge(claimed: Growth, samples: [Sample]) -> Verdict {
 // The points on which the curves are compared.
 spec fn compared_points(claimed: Growth, samples: [Sample]) -> [Point] {
   cliff = last_cliff(claimed, samples) else 0
-  plot(samples).filter(point => point.size >= cliff)
+  without_offset(plot(samples).filter(point => point.size >= cliff))
 }
 
 spec fn is_closest(growth: Growth, points: [Point]) -> Bool {
