@@ -150,3 +150,9 @@ test "a sliding window is linear, though it counts nothing until it fits" {
   report = check(:linear, n => max(n - width + 1, 0) * width, Plan { max_size })
   expect report.verdict == :holds(:linear)
 }
+
+test "a sort that turns quadratic as the budget runs out doesn't pass" {
+  report = check(:linearithmic, n => n * n.bit_width() + max(n - 40_700, 0).pow(2) / 10)
+  expect report.samples.last() is some(last) and last.steps > 23 * last.size * last.size.bit_width()
+  expect report.verdict == :inconclusive(:linearithmic, :quadratic)
+}
