@@ -156,3 +156,19 @@ test "a sort that turns quadratic as the budget runs out doesn't pass" {
   expect report.samples.last() is some(last) and last.steps > 23 * last.size * last.size.bit_width()
   expect report.verdict == :inconclusive(:linearithmic, :quadratic)
 }
+
+type Factor = Int where 1 <= it <= 12
+
+test "counts that end at over five times the claimed curve never pass" (climb: [Factor; 3]) {
+  (claimed, power) = each((Growth.constant, 0), (:linear, 1), (:quadratic, 2), (:cubic, 3))
+  var samples = measure(Plan { max_size: 50_000, budget: 1 << 60 }, :growing, n => n.pow(power))
+
+  // Each of the last three counts gains a factor of its own on the one before.
+  var gain = 1
+  for i, factor in climb {
+    gain *= factor
+    samples[samples.size - climb.size + i].steps *= gain
+  }
+
+  expect gain <= 5 or judge(claimed, samples) is not :holds(_)
+}
