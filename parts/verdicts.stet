@@ -24,12 +24,8 @@ fn judge(claimed: Growth, samples: [Sample]) -> Verdict {
 
   // Otherwise all eight curves are scored, and the claims on `decide` cover the verdict.
   claim if can_fit(plot(samples)) and can_fit(compared) {
-    result == decide(
-      claimed,
-      fit_all(compared),
-      pace(claimed, compared),
-      pace(claimed, last_points(compared)),
-    )
+    result
+      == decide(claimed, fit_all(compared), pace(claimed, compared), recent_pace(claimed, compared))
   }
 
   // A claim never passes if any steeper curve scores as well as the one that's named.
@@ -75,7 +71,7 @@ fn judge(claimed: Growth, samples: [Sample]) -> Verdict {
     if is_closest(growth, compared) { fit(growth, compared).drift.abs() == closest.drift.abs() }
   }
 
-  verdict = decide(claimed, fits, pace(claimed, points), pace(claimed, last_points(points)))
+  verdict = decide(claimed, fits, pace(claimed, points), recent_pace(claimed, points))
 
   // Without this step, the proof about a pass takes ten times as long.
   prove if verdict is :holds(named) { fit(named, compared) == closest }
@@ -279,6 +275,29 @@ fn drift_of_log(points: [Point]) -> Int {
 
   level = points.map(point => to_point(Sample { size: point.size, steps: 1 }))
   -fit(:logarithmic, level).drift
+}
+
+// The pace at the last few sizes. A sharp bend is far from any straight line, so `pace` alone would
+// excuse it as noise.
+fn recent_pace(claimed: Growth, points: [Point]) -> Pace {
+  require can_fit(points)
+
+  if has_taken_off(claimed, points) { :pulls_away } else { pace(claimed, last_points(points)) }
+}
+
+// Whether the last count has gained as much as a cliff on all those up to half its size. It may
+// have done that in several steps, none of which was a cliff.
+fn has_taken_off(claimed: Growth, points: [Point]) -> Bool {
+  require can_fit(points)
+
+  claim if claimed is :exponential { not result }
+
+  if claimed is :exponential { return false }
+
+  ratios = log_ratios(claimed, points)
+  last = points.size - 1
+  earlier = ratios.first_items(points.count(point => point.size <= points[last].size / 2))
+  earlier.all(ratio => ratios[last] > ratio + cliff_factor.ln() + rounding_error)
 }
 
 // The points from a quarter of the largest size on, or more if those are too few.
