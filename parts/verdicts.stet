@@ -73,6 +73,17 @@ fn judge(claimed: Growth, samples: [Sample]) -> Verdict {
 
   verdict = decide(claimed, fits, pace(claimed, points), recent_pace(claimed, points))
 
+  // A tie with any closest curve comes down to a tie with the one that `decide` picked.
+  prove every other: Growth {
+    if other != closest.growth and fits_as_well(fit(other, compared), closest) {
+      verdict is :inconclusive(_, _)
+    }
+  }
+
+  prove every best: Growth {
+    if is_closest(best, compared) { fits_as_well(fit(best, compared), closest) }
+  }
+
   // Without this step, the proof about a pass takes ten times as long.
   prove if verdict is :holds(named) { fit(named, compared) == closest }
   verdict
