@@ -4,6 +4,11 @@
 - **What is the budget counted in?** SPEC.md doesn't say. It's counted in the steps that the user's function returns, and not in time, so that a check gives the same answer on every machine. A run's cost is only known once it's over, so the last run may overspend.
 - **Is a tie inconclusive even when both curves are on the same side of the claim?** SPEC.md makes no exception, so it is. The report's text says when either curve would keep the claim, or either would break it.
 - **Is an explicit bound's exact breaking point wanted?** SPEC.md asks for the first *measured* violation, so the check doesn't go back to search between sizes. `:every_size` finds the smallest.
+- **Should a claim pass when the noise is too large to tell whether the counts gain on it?** It does, if no steeper curve ties. So `n * n.bit_width()^2` passes as O(n log n) on sizes 3 to 1,000, and so can a last count that's up to five times the curve. Calling those inconclusive would also fail many true claims on noisy counts.
+- **Should a claim pass when setup is nearly all of every count?** It can, if the first count doesn't show the setup and the work is stepped or noisy, or the plan ends by about size 12. So `1_000 + n.bit_width()` passes as O(1) from size 5 on, and so does `300_000 + 2^n` on sizes 4 to 10. Refusing every count that rises would fail constant code that takes a step more for large inputs.
+- **Should a small plan be able to rule a claim out?** It can, so n(n - 1)(n - 2)/6 breaks O(n^3) on sizes 1 to 30, where its lower terms still show. A higher minimum would leave costly code with no verdict.
+- **Should the first stride be a short one?** It's a full quarter, so n! on a plan from size 10 is next run at 12, which costs 48 times the default budget. Starting with short strides would cost every other plan extra runs.
+- **Should an explicit bound pass on very few sizes?** It does, even if the first run spends the whole budget. Only the report's text and samples say how far it was checked.
 
 ## Rules that must always hold
 1. An explicit bound is judged exactly. One step too many is a violation, and a count that meets the bound isn't, however large the numbers are.
@@ -19,7 +24,9 @@
 - A claim is broken by counts that steadily gain on it by over half a factor of log n, even if no steeper curve is closer. So n^2 log n isn't quadratic.
 - If the last few sizes disagree with the rest about a claim, the verdict is inconclusive, and names a curve on each side of it. Those are the sizes from a quarter of the largest on, and at least six.
 - If the counts leap to over five times what the claim predicts and stay there, only the sizes from the last such leap on are compared. If those are too few to compare, the claim is exceeded, with no curve named. The prediction is from the highest that they've been against the claimed curve, and counts that had already gained on it by some factor have to leap that much further.
+- The last few sizes also count as pulling away from a claim if the last count is over five times what it predicts from every compared size up to half the largest.
 - If the plan starts at size 4 or below, the first count is taken as setup cost, and left out of the others when they're clearly above it. That's when they're all over one and a half times it, or are all above it and never fall. Each curve is then measured from that first size too.
+- If all the compared counts are above the first of them, the curves are also scored on how far the counts rise from it, which no constant affects. Those scores are used if their misfit is under half the usual one, and under 25% if they show a steeper curve, or 1% if they don't. The misfit is how far off the closest curve is, plus the noise, as a share of the counts' slope on a log-log plot.
 - `breaks_at` is the smallest size at which the check could have ended, there or at any later size, and still ruled the claim out. After a gradual bend, that's about two or three times the size at which the bend began.
 - `:exponential` has any base, and also covers whatever is steeper, so that claim is never exceeded. An explicit bound has no exponential term.
 - When curves are compared, a count of 0 is taken as 1.
