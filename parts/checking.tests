@@ -172,3 +172,28 @@ test "counts that end at over five times the claimed curve never pass" (climb: [
 
   expect gain <= 5 or judge(claimed, samples) is not :holds(_)
 }
+
+// The cost of n pushes onto an array that's copied whenever it's full.
+fn pushes(n: Int, first_capacity: Int = 1, growth_percent: Int = 200) -> Int {
+  var steps = n, capacity = first_capacity
+  while capacity < n {
+    steps += capacity
+    capacity = max(capacity * growth_percent / 100, capacity + 1)
+  }
+
+  steps
+}
+
+expect [1, 2, 3, 4, 5].map(n => pushes(n)) == [1, 3, 6, 7, 12]
+
+test "an array that doubles is linear, even with a setup cost" {
+  report = check(:linear, n => 1_000 + pushes(n), Plan { first_size: 10, max_size: 100_000 })
+  expect "{report}" == "O(n) holds at 46 sizes from 10 to 100000: the closest curve is O(n)"
+}
+
+test "a setup cost doesn't get an array that doubles ruled out, on the usual plans" {
+  setup = each(0, 1_000, 2_000, 5_000, 10_000, 100_000)
+  first_size = each(1, 5, 8, 10, 16, 50, 64, 100)
+  plan = Plan { first_size, max_size: each(1_000, 10_000, 100_000, 1 << 20) }
+  expect check(:linear, n => setup + pushes(n), plan).breaks_at is none
+}
