@@ -197,3 +197,20 @@ test "a setup cost doesn't get an array that doubles ruled out, on the usual pla
   plan = Plan { first_size, max_size: each(1_000, 10_000, 100_000, 1 << 20) }
   expect check(:linear, n => setup + pushes(n), plan).breaks_at is none
 }
+
+type FirstCapacity = Int where 1 <= it <= 16
+type FirstSize = Int where 1 <= it <= 100
+type LargestSize = Int where 1_000 <= it <= 1 << 20
+
+test "no array that grows by a factor is ruled out as linear, whatever its setup" (
+  setup: u32,
+  first_capacity: FirstCapacity,
+  first_size: FirstSize,
+  max_size: LargestSize,
+) {
+  plan = Plan { first_size, max_size, budget: Int.max_value() }
+  for growth_percent in [125, 150, 200, 300, 400] {
+    report = check(:linear, n => setup + pushes(n, first_capacity, growth_percent), plan)
+    expect report.breaks_at is none
+  }
+}
