@@ -214,3 +214,26 @@ test "no array that grows by a factor is ruled out as linear, whatever its setup
     expect report.breaks_at is none
   }
 }
+
+test "a setup cost still doesn't hide a false claim on stepped counts" {
+  setup = each(1_000, 10_000, 100_000)
+  plan = Plan { first_size: 10, max_size: 100_000 }
+  expect check(:linear, n => setup + n * n.bit_width(), plan).verdict
+    == if setup == 1_000 { :inconclusive(:linear, :linearithmic) } else { :exceeded(:linearithmic) }
+
+  for claimed in [Growth.constant, :logarithmic, :square_root] {
+    expect check(claimed, n => setup + pushes(n), plan).verdict is :exceeded(_)
+  }
+}
+
+test "a gain that's in doubt doesn't pass just because setup flattens the counts" {
+  unclear = Verdict.inconclusive(:linear, :linearithmic)
+
+  // The counts themselves are closest to O(n), but they climb faster and faster between jumps.
+  short = Plan { first_size: 34, max_size: 953 }
+  expect check(:linear, n => 379 + n * n.bit_width() + pushes(n), short).verdict == unclear
+
+  // These climb steadily between jumps, but are too near their setup to show how the jumps grow.
+  long = Plan { first_size: 10, max_size: 100_000 }
+  expect check(:linear, n => 100_000 + pushes(n), long).verdict == unclear
+}

@@ -7,13 +7,14 @@
 part of growth
 
 // Plots how far the counts rise from the first point, if that fits a curve much better than the
-// counts themselves. Otherwise the points are left as they are.
-fn without_offset(take points: List<Point>) -> List<Point> {
-  claim result.size == points.size
-  claim every i, point in points { result[i].size == point.size }
+// counts themselves.
+fn clear_rises(points: [Point]) -> List<Point>? {
+  claim if result is some(plotted) {
+    plotted.size == points.size and every i, point in points { plotted[i].size == point.size }
+  }
 
-  if not can_fit(points) { return points }
-  if not points[1..].all(point => point.steps > points[0].steps) { return points }
+  if not can_fit(points) { return none }
+  if not points[1..].all(point => point.steps > points[0].steps) { return none }
 
   // The first point doesn't rise from itself, so it shows the rise to the second.
   rises =
@@ -23,11 +24,13 @@ fn without_offset(take points: List<Point>) -> List<Point> {
 
   // A false pass is the worse mistake. With the right constant, n sqrt n looks much like n log n.
   limit = if Int(growth) > Int(plain_growth) { 0.25 } else { 0.01 }
-  if misfit < limit and misfit < plain_misfit / 2.0 { rises } else { points }
+  if misfit < limit and misfit < plain_misfit / 2.0 { rises } else { none }
 }
 
+// Like a count of 0, a rise of 0 is plotted as 1.
 fn rise_between(point: Point, other: Point) -> Point {
-  Point { ..point, log_steps: F64((point.steps - other.steps).abs()).ln(), setup_size: other.size }
+  rise = max((point.steps - other.steps).abs(), 1)
+  Point { ..point, log_steps: F64(rise).ln(), setup_size: other.size }
 }
 
 // The closest curve, and how far off it may be, as a share of the points' own slope. Level counts
@@ -41,4 +44,37 @@ fn best_match(points: [Point]) -> (Growth, F64) {
   doubt = closest.drift.abs() + closest.margin() + 1
   slope = fit(:constant, points).drift.abs() + 1
   (closest.growth, F64(doubt) / F64(slope))
+}
+
+// Rises from one point all share its error. If it's just after a jump in the counts, as when an
+// array has been copied, the first few are low, and the rest seem to gain on any curve. So this
+// measures each from half its own size instead, and asks whether their gain is within the noise.
+fn is_gain_doubtful(claimed: Growth, points: [Point]) -> Bool {
+  // Any rise at all is a gain on a constant.
+  if claimed is :constant { return false }
+
+  doublings = points.filter_map(point => {
+    points.last_where(half => half.size <= point.size / 2).map(half => rise_between(point, half))
+  })
+
+  if doublings.size < 3 { return false }
+  gain = fit(claimed, doublings)
+  gain.drift <= gain.margin()
+}
+
+// Whether the counts climb between their jumps at the very same multiple of the claimed curve in
+// the last third of the strides as in the first. A missing factor would raise it, and noise would
+// move it.
+fn is_steady_between_jumps(claimed: Growth, points: [Point]) -> Bool {
+  require can_fit(points)
+
+  strides = List.filled_by(points.size - 1, i => rise_between(points[i + 1], points[i]))
+  rates = log_ratios(claimed, strides)
+  early = slowest(rates.first_items(rates.size / 3))
+  late = slowest(rates.last_items(rates.size / 3))
+  (late - early).abs() < rounding_error
+}
+
+fn slowest(rates: [F64]) -> F64 {
+  rates.min_by(rate => rate) else panic("there's at least one rate")
 }

@@ -17,37 +17,13 @@ type Pace = keeps_within | unclear | pulls_away
 
 // Judges a claim by samples whose sizes rise.
 fn judge(claimed: Growth, samples: [Sample]) -> Verdict {
-  spec compared = compared_points(claimed, samples)
+  spec settled = points_from_last_cliff(claimed, samples)
 
   claim (result is :too_few_sizes) == not can_fit(plot(samples))
-  claim if can_fit(plot(samples)) and not can_fit(compared) { result is :exceeded(none) }
+  claim if can_fit(plot(samples)) and not can_fit(settled) { result is :exceeded(none) }
 
-  // Otherwise all eight curves are scored, and the claims on `decide` cover the verdict.
-  claim if can_fit(plot(samples)) and can_fit(compared) {
-    result
-      == decide(claimed, fit_all(compared), pace(claimed, compared), recent_pace(claimed, compared))
-  }
-
-  // A claim never passes if any steeper curve scores as well as the one that's named.
-  claim if result is :holds(named) {
-    can_fit(compared) and every steeper: Growth {
-      if Int(steeper) > Int(claimed) {
-        fit(steeper, compared).drift.abs() > fit(named, compared).drift.abs()
-      }
-    }
-  }
-
-  // If any other curve ties with the closest, the verdict is inconclusive.
-  claim if can_fit(plot(samples)) and can_fit(compared) {
-    every best: Growth, other: Growth {
-      if other != best
-          and is_closest(best, compared)
-          and fits_as_well(fit(other, compared), fit(best, compared)) {
-        result is :inconclusive(_, _)
-      }
-    }
-  }
-
+  // Otherwise the claims on `judge_points` cover the verdict.
+  claim if can_fit(plot(samples)) and can_fit(settled) { result == judge_points(claimed, settled) }
   claim if claimed is :exponential { result is not :exceeded(_) }
 
   plotted = plot(samples)
@@ -56,43 +32,105 @@ fn judge(claimed: Growth, samples: [Sample]) -> Verdict {
   // No curve fits across a cliff. So the claim is judged by what follows it, and is broken unless
   // that's enough to show that the counts have settled.
   cliff = last_cliff(claimed, samples) else 0
-  points = without_offset(plotted.filter(point => point.size >= cliff))
-  if not can_fit(points) { return :exceeded(none) }
+  points = plotted.filter(point => point.size >= cliff)
+  if can_fit(points) { judge_points(claimed, points) } else { :exceeded(none) }
+}
+
+spec fn points_from_last_cliff(claimed: Growth, samples: [Sample]) -> [Point] {
+  cliff = last_cliff(claimed, samples) else 0
+  plot(samples).filter(point => point.size >= cliff)
+}
+
+// Compares the curves on how far the counts rise, if that's clearer, or else on the counts.
+fn judge_points(claimed: Growth, points: [Point]) -> Verdict {
+  require can_fit(points)
+
+  spec is_in_doubt = is_ruled_out_doubtfully(claimed, points)
+  spec compared = if is_in_doubt { points } else { clear_rises(points) else points }
+  spec scored = compare_curves(claimed, compared)
+
+  // The claims on `compare_curves` cover the verdict, except that doubt may withhold a pass.
+  claim if is_in_doubt
+      and scored is :holds(named)
+      and not (named == claimed and is_steady_between_jumps(claimed, points)) {
+    result is :inconclusive(flatter, steeper)
+      and flatter == claimed
+      and Int(steeper) == Int(claimed) + 1
+  } else {
+    result == scored
+  }
+
+  rises = clear_rises(points) else return compare_curves(claimed, points)
+  by_rises = compare_curves(claimed, rises)
+  if not (rules_out(by_rises, claimed) and is_gain_doubtful(claimed, points)) { return by_rises }
+
+  // Setup makes the counts themselves look flatter than the work, so a pass takes more than them.
+  by_counts = compare_curves(claimed, points)
+  :holds(closest) = by_counts else return by_counts
+  if closest == claimed and is_steady_between_jumps(claimed, points) { return by_counts }
+  next = Growth.all.get(Int(claimed) + 1) else panic("the steepest claim is never ruled out")
+  :inconclusive(claimed, next)
+}
+
+spec fn is_ruled_out_doubtfully(claimed: Growth, points: [Point]) -> Bool {
+  6 <= points.size <= 1 << 48
+    and clear_rises(points) is some(rises)
+    and rules_out(compare_curves(claimed, rises), claimed)
+    and is_gain_doubtful(claimed, points)
+}
+
+fn compare_curves(claimed: Growth, points: [Point]) -> Verdict {
+  require can_fit(points)
+
+  // All eight curves are scored, and the claims on `decide` cover the verdict.
+  claim result
+    == decide(claimed, fit_all(points), pace(claimed, points), recent_pace(claimed, points))
+
+  // A claim never passes if any steeper curve scores as well as the one that's named.
+  claim if result is :holds(named) {
+    every steeper: Growth {
+      if Int(steeper) > Int(claimed) {
+        fit(steeper, points).drift.abs() > fit(named, points).drift.abs()
+      }
+    }
+  }
+
+  // If any other curve ties with the closest, the verdict is inconclusive.
+  claim every best: Growth, other: Growth {
+    if other != best
+        and is_closest(best, points)
+        and fits_as_well(fit(other, points), fit(best, points)) {
+      result is :inconclusive(_, _)
+    }
+  }
 
   // These steps tie the list that `decide` is given to the curves that the claims are about.
-  prove identical(points, compared) and can_fit(compared)
   fits = fit_all(points)
   spec closest = closest_fit(fits)
-  prove closest == fit(closest.growth, compared)
+  prove closest == fit(closest.growth, points)
 
   // No curve is missing, so the closest in the list is the closest of all.
-  prove every growth: Growth { fits.has(fit(growth, compared)) }
+  prove every growth: Growth { fits.has(fit(growth, points)) }
   prove every growth: Growth {
-    if is_closest(growth, compared) { fit(growth, compared).drift.abs() == closest.drift.abs() }
+    if is_closest(growth, points) { fit(growth, points).drift.abs() == closest.drift.abs() }
   }
 
   verdict = decide(claimed, fits, pace(claimed, points), recent_pace(claimed, points))
 
   // A tie with any closest curve comes down to a tie with the one that `decide` picked.
   prove every other: Growth {
-    if other != closest.growth and fits_as_well(fit(other, compared), closest) {
+    if other != closest.growth and fits_as_well(fit(other, points), closest) {
       verdict is :inconclusive(_, _)
     }
   }
 
   prove every best: Growth {
-    if is_closest(best, compared) { fits_as_well(fit(best, compared), closest) }
+    if is_closest(best, points) { fits_as_well(fit(best, points), closest) }
   }
 
   // Without this step, the proof about a pass takes ten times as long.
-  prove if verdict is :holds(named) { fit(named, compared) == closest }
+  prove if verdict is :holds(named) { fit(named, points) == closest }
   verdict
-}
-
-// The points on which the curves are compared.
-spec fn compared_points(claimed: Growth, samples: [Sample]) -> [Point] {
-  cliff = last_cliff(claimed, samples) else 0
-  without_offset(plot(samples).filter(point => point.size >= cliff))
 }
 
 spec fn is_closest(growth: Growth, points: [Point]) -> Bool {
