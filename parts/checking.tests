@@ -237,3 +237,22 @@ test "a gain that's in doubt doesn't pass just because setup flattens the counts
   long = Plan { first_size: 10, max_size: 100_000 }
   expect check(:linear, n => 100_000 + pushes(n), long).verdict == unclear
 }
+
+fn triples(n: Int) -> Int { n * (n - 1) * (n - 2) / 6 }
+
+test "a loop over all triples is cubic, even on a small plan" {
+  (scale, budget) = each((1, Plan {}.budget), (100_000_000_000_000, 9_000_000_000_000_000_000))
+  report = check(:cubic, n => scale * triples(n), Plan { max_size: 30, budget })
+  expect "{report}" == "O(n^3) holds at 16 sizes from 1 to 30: the closest curve is O(n^3)"
+}
+
+test "a loop over all triples is cubic, even if it soon spends the budget" {
+  expect check(:cubic, n => 1_000 * triples(n)).verdict == :holds(:cubic)
+}
+
+test "the inner cells of a grid are quadratic, and those of a cube are cubic" {
+  claimed = each(Growth.quadratic, :cubic)
+  expect check(claimed, n => max(n - 2, 0).pow(2), Plan { max_size: 20 }).verdict
+    == :holds(:quadratic)
+  expect check(:cubic, n => max(n - 2, 0).pow(3), Plan { max_size: 100 }).verdict == :holds(:cubic)
+}
