@@ -6,7 +6,7 @@ pub module
 import big { Integer }
 
 part parts/sampling, parts/bounds, parts/amortized
-part parts/curves, parts/offsets, parts/verdicts, parts/checking
+part parts/curves, parts/offsets, parts/polynomials, parts/verdicts, parts/checking
 
 must only panic explicitly
 

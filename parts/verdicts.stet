@@ -20,6 +20,17 @@ fn judge(claimed: Growth, samples: [Sample]) -> Verdict {
   spec settled = points_from_last_cliff(claimed, samples)
 
   claim (result is :too_few_sizes) == not can_fit(plot(samples))
+
+  // Counts that are exactly a polynomial keep every claim that covers it.
+  claim every polynomial: Polynomial {
+    if can_fit(plot(samples))
+        and polynomial.matches(large_samples(samples))
+        and polynomial.growth() is some(highest)
+        and Int(highest) <= Int(claimed) {
+      result == :holds(highest)
+    }
+  }
+
   claim if can_fit(plot(samples)) and not can_fit(settled) { result is :exceeded(none) }
 
   // Otherwise the claims on `judge_points` cover the verdict.
