@@ -6,7 +6,6 @@
 - **Is an explicit bound's exact breaking point wanted?** SPEC.md asks for the first *measured* violation, so the check doesn't go back to search between sizes. `:every_size` finds the smallest.
 - **Should a claim pass when the noise is too large to tell whether the counts gain on it?** It does, if no steeper curve ties. So `n * n.bit_width()^2` passes as O(n log n) on sizes 3 to 1,000, and so can a last count that's up to five times the curve. Calling those inconclusive would also fail many true claims on noisy counts.
 - **Should a claim pass when setup is nearly all of every count?** It can, if the first count doesn't show the setup and the work is stepped or noisy, or the plan ends by about size 12. So `1_000 + n.bit_width()` passes as O(1) from size 5 on, and so does `300_000 + 2^n` on sizes 4 to 10. Refusing every count that rises would fail constant code that takes a step more for large inputs.
-- **Should a small plan be able to rule a claim out?** It can, so n(n - 1)(n - 2)/6 breaks O(n^3) on sizes 1 to 30, where its lower terms still show. A higher minimum would leave costly code with no verdict.
 - **Should the first stride be a short one?** It's a full quarter, so n! on a plan from size 10 is next run at 12, which costs 48 times the default budget. Starting with short strides would cost every other plan extra runs.
 - **Should an explicit bound pass on very few sizes?** It does, even if the first run spends the whole budget. Only the report's text and samples say how far it was checked.
 
@@ -17,9 +16,12 @@
 4. An amortized check shows me the first operation that the credit can't pay for. Later savings never excuse it, and a sequence that's always paid for passes.
 5. When two curves fit about equally well, I'm told that it's inconclusive, and which two they are.
 6. A growth claim never passes when the counts fit a steeper curve best, or when too little was measured to tell.
+7. If there's enough to compare, and my counts are exactly a polynomial that my claim covers, my claim passes.
+8. Being close to such a polynomial earns nothing: one step off, and the usual rules decide.
 
 ## Other rules
 - Curves are compared on the samples from the square root of the largest size on, rounded down, and never on sizes 0 and 1. There have to be six of those, and the largest size has to be at least twice the smallest.
+- A claim covers a polynomial of degree 0 to 3 whose highest term is positive and no steeper than the claim. If those samples all lie on one, that term's curve is the best fit and ties with nothing, so the rules on scores and leaps below don't apply. They decide any other polynomial as usual.
 - Two curves tie if the counts lie between them and the second is at most twice as far off as the first, or is only further off by the noise. They also tie if both are within the noise, which is taken as three standard errors. If several tie with the closest, the next closest is named. Counts that are typically off by more than a factor of 2 are always a tie.
 - A claim is broken by counts that steadily gain on it by over half a factor of log n, even if no steeper curve is closer. So n^2 log n isn't quadratic.
 - If the last few sizes disagree with the rest about a claim, the verdict is inconclusive, and names a curve on each side of it. Those are the sizes from a quarter of the largest on, and at least six.
@@ -30,6 +32,6 @@
 - If those rises would rule out a claim other than O(1), each count is measured again, from the last size up to half its own. If there are three or more of these, and their gain on the claim is within the noise, the usual scores are used after all. A pass then also needs the claimed curve to be the closest, and the slowest climb against it to be the same in the first and last thirds of the strides. Without those it's inconclusive, and names the claim and the next curve.
 - `breaks_at` is the smallest size at which the check could have ended, there or at any later size, and still ruled the claim out. After a gradual bend, that's about two or three times the size at which the bend began.
 - `:exponential` has any base, and also covers whatever is steeper, so that claim is never exceeded. An explicit bound has no exponential term.
-- When curves are compared, a count of 0 is taken as 1.
+- When curves are scored, a count or a rise of 0 is taken as 1.
 - A bound may be below zero at some size, and then even a count of 0 violates it.
 - An amortized check saves up fractions of a step, and a sequence with no operations passes.

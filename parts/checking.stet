@@ -50,6 +50,17 @@ pub fn check<E>(claimed: Growth, run: fn(Int) -> Int fails E, plan: Plan = Plan 
     result.claimed == claimed and result.verdict == judge(claimed, result.samples)
   }
 
+  // With enough to compare, counts that are exactly a polynomial keep every claim that covers it.
+  claim if succeeds and result.verdict is not :too_few_sizes {
+    every polynomial: Polynomial {
+      if polynomial.matches(large_samples(result.samples))
+          and polynomial.growth() is some(highest)
+          and Int(highest) <= Int(claimed) {
+        result.holds() and result.verdict == :holds(highest)
+      }
+    }
+  }
+
   claim if succeeds and result.verdict is :holds(closest) { Int(closest) <= Int(claimed) }
   claim if succeeds and result.holds() { result.samples.size >= 6 }
   claim if succeeds {
@@ -65,6 +76,10 @@ pub fn check<E>(claimed: Growth, run: fn(Int) -> Int fails E, plan: Plan = Plan 
   }
 
   samples = measure(plan, :growing, run)
+  prove sizes_rise(large_samples(samples)) by {
+    still_rise_from(max(samples[samples.size - 1].size.isqrt(), 2), samples)
+  }
+
   verdict = judge(claimed, samples)
   breaks_at = if rules_out(verdict, claimed) { some(breaking_size(claimed, samples)) } else { none }
   GrowthReport { claimed, verdict, breaks_at, samples }

@@ -256,3 +256,23 @@ test "the inner cells of a grid are quadratic, and those of a cube are cubic" {
     == :holds(:quadratic)
   expect check(:cubic, n => max(n - 2, 0).pow(3), Plan { max_size: 100 }).verdict == :holds(:cubic)
 }
+
+test "an exact polynomial earns nothing if it's steeper than the claim, or there's too little of it" {
+  expect "{check(:quadratic, triples, Plan { max_size: 30 })}"
+    == "O(n^2) stops holding at size 7: the closest curve is O(n^3)"
+  expect check(:cubic, triples, Plan { max_size: 6 }).verdict == :too_few_sizes
+  expect not check(:cubic, n => triples(n) * (n - 3) / 4, Plan { max_size: 30 }).holds()
+}
+
+test "counts that are only a polynomial between powers of two earn nothing" {
+  report = check(:quadratic, n => n * n * n.bit_width(), Plan { max_size: 100 })
+  expect "{report}" == "O(n^2) stops holding at size 42: the counts pull away from it"
+}
+
+test "one step off a polynomial, the usual rules decide from that size on" {
+  scale = each(1, 100_000_000_000_000)
+  (size, slip) = (each(22, 25, 30), each(-1, 1))
+  plan = Plan { max_size: 30, budget: Int.max_value() }
+  report = check(:cubic, n => scale * triples(n) + if n == size { slip } else { 0 }, plan)
+  expect report.verdict == :exceeded(none) and report.breaks_at == size
+}

@@ -32,6 +32,49 @@ test "an exact polynomial keeps every claim that covers its highest term" (
   for degree, growth in powers {
     multiples = lower[..degree].map(multiple => Int(multiple)) + [Int(highest)]
     samples = polynomial_counts(multiples, Plan { first_size, max_size })
-    for claimed in Growth.all[Int(growth)..] { expect judge(claimed, samples) == :holds(growth) }
+    verdict: Verdict = if samples.size < 6 { :too_few_sizes } else { :holds(growth) }
+    for claimed in Growth.all[Int(growth)..] { expect judge(claimed, samples) == verdict }
   }
+}
+
+test "one step off at any size isn't exact" (
+  lower: [i32; 3],
+  highest: Multiple,
+  max_size: PlanEnd,
+) {
+  multiples = lower[..each(0..=3)].map(multiple => Int(multiple)) + [Int(highest)]
+  exact = polynomial_counts(multiples, Plan { max_size })
+  slip = each(-1, 1)
+  for at in 0..exact.size {
+    var samples = copy exact
+    samples[at].steps += slip
+    expect exact_growth(samples) is none
+  }
+}
+
+// The exact growth of counts at sizes 0, 1 and so on.
+fn growth_of(counts: [Count]) -> Growth? {
+  exact_growth(List.filled_by(counts.size, size => Sample { size, steps: counts[size] }))
+}
+
+test growth_of {
+  [7, 7, 7, 7, 7, 7]      => :constant
+  [9, 4, 1, 0, 1, 4]      => :quadratic  // A count of 0 isn't taken as 1 here.
+  [0, 0, 0, 1, 4, 10]     => :cubic
+  [0, 0, 0, 0, 1, 5]      => none  // This has degree 4.
+  [0, 0, 0, 0, 0, 0]      => none  // The highest term has to be positive.
+  [5, 4, 3, 2, 1, 0]      => none
+  [0, 9, 16, 21, 24, 25]  => none
+  [0, 9, 32, 63, 96, 125] => none
+}
+
+test "a polynomial is exact to the step at the largest sizes and counts" {
+  largest = Int.max_value()
+  (degree, slip) = (each(0..=3), each(0, 1))
+  samples = List.filled_by(6, i => Sample {
+    size: largest - (5 - i) * (largest / 5),
+    steps: largest / 5.pow(degree) * i.pow(degree) - if i == 5 { slip } else { 0 },
+  })
+
+  expect exact_growth(samples) == if slip == 0 { some(powers[degree]) } else { none }
 }

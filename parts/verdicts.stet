@@ -24,6 +24,7 @@ fn judge(claimed: Growth, samples: [Sample]) -> Verdict {
   // Counts that are exactly a polynomial keep every claim that covers it.
   claim every polynomial: Polynomial {
     if can_fit(plot(samples))
+        and sizes_rise(large_samples(samples))
         and polynomial.matches(large_samples(samples))
         and polynomial.growth() is some(highest)
         and Int(highest) <= Int(claimed) {
@@ -31,20 +32,33 @@ fn judge(claimed: Growth, samples: [Sample]) -> Verdict {
     }
   }
 
-  claim if can_fit(plot(samples)) and not can_fit(settled) { result is :exceeded(none) }
+  // On any other counts, the claims on `judge_points` cover the verdict.
+  claim if can_fit(plot(samples)) and not covers_exactly(claimed, samples) {
+    result == if can_fit(settled) { judge_points(claimed, settled) } else { :exceeded(none) }
+  }
 
-  // Otherwise the claims on `judge_points` cover the verdict.
-  claim if can_fit(plot(samples)) and can_fit(settled) { result == judge_points(claimed, settled) }
   claim if claimed is :exponential { result is not :exceeded(_) }
 
   plotted = plot(samples)
   if not can_fit(plotted) { return :too_few_sizes }
+
+  // An exact match is the best fit, even if its lower terms make it look like a cliff.
+  if exact_growth(large_samples(samples)) is some(exact) and Int(exact) <= Int(claimed) {
+    return :holds(exact)
+  }
 
   // No curve fits across a cliff. So the claim is judged by what follows it, and is broken unless
   // that's enough to show that the counts have settled.
   cliff = last_cliff(claimed, samples) else 0
   points = plotted.filter(point => point.size >= cliff)
   if can_fit(points) { judge_points(claimed, points) } else { :exceeded(none) }
+}
+
+spec fn covers_exactly(claimed: Growth, samples: [Sample]) -> Bool {
+  samples.size <= 1 << 48
+    and large_samples(samples).size >= 4
+    and exact_growth(large_samples(samples)) is some(exact)
+    and Int(exact) <= Int(claimed)
 }
 
 spec fn points_from_last_cliff(claimed: Growth, samples: [Sample]) -> [Point] {
