@@ -27,7 +27,6 @@ fn exact_growth(samples: [Sample]) -> Growth? {
   }
 
   is_exact = samples[4..].all(sample => curve.passes_through(sample))
-  prove if sizes_rise(samples) { is_exact == curve.expanded().matches(samples) }
   if is_exact { curve.growth() } else { none }
 }
 
@@ -56,7 +55,6 @@ fn interpolate(a: Sample, b: Sample, c: Sample, d: Sample) -> Interpolation {
   gaps_to_d = Integer.from_int(d.size - a.size).mul_int(d.size - b.size).mul_int(d.size - c.size)
   later_gaps = gaps_to_c.mul(gaps_to_d)
   divisor = later_gaps.mul_int(ab)
-  prove if a.size < b.size < c.size < d.size { gaps_to_c.value() >= 1 and gaps_to_d.value() >= 1 }
   prove if a.size < b.size < c.size < d.size { divisor.value() >= 1 }
   bend_at_c = bend(a, b, c)
   curve = Interpolation {
@@ -72,11 +70,9 @@ fn interpolate(a: Sample, b: Sample, c: Sample, d: Sample) -> Interpolation {
     divisor,
   }
 
-  prove curve.expanded().passes_through(a) by { expands(curve, a.size) }
   prove curve.expanded().passes_through(b) by { expands(curve, b.size) }
   prove curve.expanded().passes_through(c) by { expands(curve, c.size) }
   prove curve.expanded().passes_through(d) by {
-    expands(curve, d.size)
     reaches_fourth(
       curve,
       a.steps,

@@ -136,6 +136,8 @@ fn compare_curves(claimed: Growth, points: [Point]) -> Verdict {
 
   // No curve is missing, so the closest in the list is the closest of all.
   prove every growth: Growth { fits.has(fit(growth, points)) }
+
+  // Several curves may be the closest, but they're all equally far off.
   prove every growth: Growth {
     if is_closest(growth, points) { fit(growth, points).drift.abs() == closest.drift.abs() }
   }
@@ -149,6 +151,7 @@ fn compare_curves(claimed: Growth, points: [Point]) -> Verdict {
     }
   }
 
+  // Any other closest curve ties with that one too.
   prove every best: Growth {
     if is_closest(best, points) { fits_as_well(fit(best, points), closest) }
   }

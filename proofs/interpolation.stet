@@ -10,9 +10,7 @@ proof fn four_samples_decide(known: Polynomial, found: Polynomial, samples: [Sam
   claim found.matches(samples) and found.growth() == known.growth()
 
   gap = difference(known, found)
-  prove every sample in samples { found.passes_through(sample) == (gap.sum(sample.size) == 0) } by {
-    agree_at_roots(known, found, sample)
-  }
+  prove every sample in samples { found.passes_through(sample) == (gap.sum(sample.size) == 0) }
 
   four_roots(gap, samples[0].size, samples[1].size, samples[2].size, samples[3].size)
   same_sign(known.constant, known.divisor, found.constant, found.divisor)
@@ -29,17 +27,6 @@ spec fn difference(p: Polynomial, q: Polynomial) -> Polynomial {
     cubic: p.cubic * q.divisor - q.cubic * p.divisor,
     divisor: p.divisor * q.divisor,
   }
-}
-
-proof fn agree_at_roots(p: Polynomial, q: Polynomial, sample: Sample) {
-  require p.divisor >= 1, p.passes_through(sample)
-
-  claim q.passes_through(sample) == (difference(p, q).sum(sample.size) == 0)
-
-  n = sample.size
-  prove difference(p, q).sum(n) == p.sum(n) * q.divisor - q.sum(n) * p.divisor
-  prove difference(p, q).sum(n) == p.divisor * (sample.steps * q.divisor - q.sum(n))
-  cancel(p.divisor, sample.steps * q.divisor - q.sum(n))
 }
 
 // Only the zero polynomial has four roots, since each of its divided differences is then zero.
@@ -61,7 +48,6 @@ proof fn three_roots(p: Polynomial, a: Int, b: Int, c: Int) {
 
   two_roots(p, a, b)
   two_roots(p, a, c)
-  cancel(c - b, p.quadratic + p.cubic * (a + b + c))
 }
 
 proof fn two_roots(p: Polynomial, a: Int, b: Int) {
@@ -69,6 +55,7 @@ proof fn two_roots(p: Polynomial, a: Int, b: Int) {
 
   claim p.linear + p.quadratic * (a + b) + p.cubic * (a * a + a * b + b * b) == 0
 
+  // That's what is left of p.sum(b) - p.sum(a) once b - a is divided out.
   cancel(b - a, p.linear + p.quadratic * (a + b) + p.cubic * (a * a + a * b + b * b))
 }
 
@@ -137,11 +124,7 @@ proof fn still_rise_from(smallest: Int, samples: [Sample]) {
 
   if samples.last() is some(last) {
     earlier = samples[..samples.size - 1]
-    kept = earlier.filter(sample => sample.size >= smallest)
     still_rise_from(smallest, earlier)
     rise_throughout(earlier)
-    prove every sample in kept { sample.size < last.size }
-    prove samples.filter(sample => sample.size >= smallest)
-      == if last.size >= smallest { kept + [last] } else { kept }
   }
 }
