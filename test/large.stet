@@ -1,4 +1,4 @@
-// Runs each check on a large input, with a fault at its very end.
+// Runs each check on a large input, most with a fault at its very end.
 import growth { Bound, Plan, Sample }
 
 const size = 1_000_000
@@ -20,4 +20,8 @@ fn main() {
   widest = Plan { max_size: largest, budget: largest }
   report = growth.check(:constant, n => if n < largest { 1 } else { 6 }, widest)
   if report.breaks_at != largest { panic("{report}") }
+
+  // Every shorter check is an exact cubic, so each is matched to its end, and then scored.
+  cubic = growth.check(:quadratic, n => n * (n - 1) / 2 * (n - 2) / 3, widest)
+  if cubic.breaks_at != 7 { panic("{cubic}") }
 }
