@@ -1,13 +1,7 @@
 # Notes
 
 ## Open questions
-- **What is the budget counted in?** SPEC.md doesn't say. It's counted in the steps that the user's function returns, and not in time, so that a check gives the same answer on every machine. A run's cost is only known once it's over, so the last run may overspend.
-- **Is a tie inconclusive even when both curves are on the same side of the claim?** SPEC.md makes no exception, so it is. The report's text says when either curve would keep the claim, or either would break it.
-- **Is an explicit bound's exact breaking point wanted?** SPEC.md asks for the first *measured* violation, so the check doesn't go back to search between sizes. `:every_size` finds the smallest.
-- **Should a claim pass when the noise is too large to tell whether the counts gain on it?** It does, if no steeper curve ties. So `n * n.bit_width()^2` passes as O(n log n) on sizes 3 to 1,000, and so can a last count that's up to five times the curve. Calling those inconclusive would also fail many true claims on noisy counts.
-- **Should a claim pass when setup is nearly all of every count?** It can, if the first count doesn't show the setup and the work is stepped or noisy, or the plan ends by about size 12. So `1_000 + n.bit_width()` passes as O(1) from size 5 on, and so does `300_000 + 2^n` on sizes 4 to 10. Refusing every count that rises would fail constant code that takes a step more for large inputs.
-- **Should the first stride be a short one?** It's a full quarter, so n! on a plan from size 10 is next run at 12, which costs 48 times the default budget. Starting with short strides would cost every other plan extra runs.
-- **Should an explicit bound pass on very few sizes?** It does, even if the first run spends the whole budget. Only the report's text and samples say how far it was checked.
+None.
 
 ## Rules that must always hold
 1. An explicit bound is judged exactly. One step too many is a violation, and a count that meets the bound isn't, however large the numbers are.
@@ -20,6 +14,13 @@
 8. Being close to such a polynomial earns nothing: one step off, and the usual rules decide.
 
 ## Other rules
+- The budget is in counted steps, and the last run may overspend it.
+- The first stride is a full quarter of the first size.
+- A bound's first measured violation is the one reported, with no search between sizes.
+- An explicit bound may pass on very few sizes, or even one.
+- A tie is inconclusive even with both curves on one side of the claim.
+- A claim may pass when noise leaves its pace unclear.
+- A claim may pass when setup is nearly all of every count.
 - Curves are compared on the samples from the square root of the largest size on, rounded down, and never on sizes 0 and 1. There have to be six of those, and the largest size has to be at least twice the smallest.
 - A claim covers a polynomial of degree 0 to 3 whose highest term is positive and no steeper than the claim. If those samples all lie on one, that term's curve is the best fit and ties with nothing, so the rules on scores and leaps below don't apply. They decide any other polynomial as usual.
 - Two curves tie if the counts lie between them and the second is at most twice as far off as the first, or is only further off by the noise. They also tie if both are within the noise, which is taken as three standard errors. If several tie with the closest, the next closest is named. Counts that are typically off by more than a factor of 2 are always a tie.
