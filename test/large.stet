@@ -22,6 +22,6 @@ fn main() {
   if report.breaks_at != largest { panic("{report}") }
 
   // Every shorter check is an exact cubic, so each is matched to its end, and then scored.
-  cubic = growth.check(:quadratic, n => n * (n - 1) / 2 * (n - 2) / 3, widest)
+  cubic = growth.check(:quadratic, n => Int(i128(n) * (n - 1) * (n - 2) / 6), widest)
   if cubic.breaks_at != 7 { panic("{cubic}") }
 }
