@@ -51,6 +51,10 @@ fn judge(claimed: Growth, samples: [Sample]) -> Verdict {
   // that's enough to show that the counts have settled.
   cliff = last_cliff(claimed, samples) else 0
   points = plotted.filter(point => point.size >= cliff)
+
+  // An exponential claim has no cliff, so it keeps every point. The proof is slow without this
+  // step.
+  prove if claimed is :exponential { identical(points, plotted) }
   if can_fit(points) { judge_points(claimed, points) } else { :exceeded(none) }
 }
 
