@@ -12,6 +12,9 @@ None.
 6. A growth claim never passes when the counts fit a steeper curve best, or when too little was measured to tell.
 7. If there's enough to compare, and my counts are exactly a polynomial that my claim covers, my claim passes.
 8. Being close to such a polynomial earns nothing: one step off, and the usual rules decide.
+9. On several inputs, my claim never passes unless each of them was run and keeps it by its own counts. One input's counts never excuse another's.
+10. However many inputs I give, none is run once the budget is spent, or after a violation or a failure.
+11. With just one input, I get the same runs and the same verdict as from a check of one function.
 
 ## Other rules
 - The budget is in counted steps, and the last run may overspend it.
@@ -36,3 +39,8 @@ None.
 - When curves are scored, a count or a rise of 0 is taken as 1.
 - A bound may be below zero at some size, and then even a count of 0 violates it.
 - An amortized check saves up fractions of a step, and a sequence with no operations passes.
+- Each of several inputs is tried at the sizes that it would get alone, and is finished once it has been run at the plan's largest size. They share the budget.
+- For a growth claim, the next run goes to the unfinished input that has spent least. For a bound, it goes to the one whose next size is smallest. A tie goes to the first listed.
+- The worst input is from the first of these groups that has any: those that rule the claim out, by the smallest breaking size, or the one that violated the bound; those that weren't run; those with too few sizes; those that are inconclusive; and those that hold, by the steepest closest curve. A tie in which either curve would break the claim rules it out. Inputs that keep a bound are all level.
+- Of inputs that are still level, the worst has the highest count at the largest size at which all of them were run. If several have that count, or there's no such size, it's the first listed of those.
+- Inputs' names are compared exactly, and a report prints them as they are. If several are repeated, the failure gives the first one that repeats an earlier name.
