@@ -109,8 +109,12 @@ pub fn check_bound<E>(
     every i, sample in result.samples { sample.size == plan.first_size + i }
   }
 
-  samples = measure(plan, spacing, run, bound)
-  final = samples.last() else panic("the plan's first size is always tried")
+  bound_report(bound, measure(plan, spacing, run, bound))
+}
+
+// A violation ends a check, so only the last sample can be one.
+fn bound_report(bound: Bound, take samples: List<Sample>) -> BoundReport {
+  final = samples.last() else panic("only code that was run gets a report")
   BoundReport { violation: bound.violation(final), samples }
 }
 

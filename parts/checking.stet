@@ -80,6 +80,10 @@ pub fn check<E>(claimed: Growth, run: fn(Int) -> Int fails E, plan: Plan = Plan 
     still_rise_from(max(samples[samples.size - 1].size.isqrt(), 2), samples)
   }
 
+  growth_report(claimed, samples)
+}
+
+fn growth_report(claimed: Growth, take samples: List<Sample>) -> GrowthReport {
   verdict = judge(claimed, samples)
   breaks_at = if rules_out(verdict, claimed) { some(breaking_size(claimed, samples)) } else { none }
   GrowthReport { claimed, verdict, breaks_at, samples }

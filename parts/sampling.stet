@@ -44,36 +44,48 @@ fn measure<E>(
   claim if succeeds { run_once.calls.size == result.size }
   claim fails == (run_once failed _)
 
-  var samples = List<Sample>(), size = plan.first_size, budget_left: Int = plan.budget
-  var stride = max(size / 4, 1), highest = 0
+  var samples = List<Sample>(), cursor = first_cursor(plan), budget_left: Int = plan.budget
   loop {
-    decreases plan.max_size - size
+    decreases plan.max_size - cursor.size
 
     // The first sample is at the first size, and what's left of the budget is never nothing.
-    invariant plan.first_size == if samples.is_empty() { size } else { samples[0].size }
+    invariant plan.first_size == if samples.is_empty() { cursor.size } else { samples[0].size }
     invariant budget_left == plan.budget - total_steps(samples) and budget_left > 0
 
     // No stride, past or to come, is over a quarter of the size that it's from.
-    invariant stride <= longest_stride(size)
-    invariant if samples.last() is some(last) { size - last.size <= longest_stride(last.size) }
+    invariant cursor.stride <= longest_stride(cursor.size)
+    invariant if samples.last() is some(last) {
+      cursor.size - last.size <= longest_stride(last.size)
+    }
 
     // So each new sample keeps the growth gradual.
     invariant grows_gradually(samples)
 
-    sample = run_once(size, run)
+    sample = run_once(cursor.size, run)
     samples.push(sample)
-    if sample.steps >= budget_left or size == plan.max_size { return samples }
+    if sample.steps >= budget_left or sample.size == plan.max_size { return samples }
     if bound is some(given) and given.violation(sample) is not none { return samples }
 
     budget_left -= sample.steps
-    stride = match spacing {
-      :growing => next_stride(stride, sample, highest)
-      :every_size => 1
-    }
-
-    highest = max(highest, sample.steps)
-    size += min(stride, plan.max_size - size)
+    cursor = cursor.after(sample.steps, plan, spacing)
   }
+}
+
+// The size that a function is to be run at next, with its last stride and its highest count so far.
+type Cursor { size: Count, stride: Count, highest: Count }
+
+fn first_cursor(plan: Plan) -> Cursor {
+  Cursor { size: plan.first_size, stride: max(plan.first_size / 4, 1), highest: 0 }
+}
+
+// Where to go once the run at this size has counted `steps`.
+fn Cursor.after(self, steps: Count, plan: Plan, spacing: Spacing) -> Cursor {
+  stride = match spacing {
+    :growing => next_stride(@stride, Sample { size: @size, steps }, @highest)
+    :every_size => 1
+  }
+
+  Cursor { size: @size + min(stride, plan.max_size - @size), stride, highest: max(@highest, steps) }
 }
 
 // Claims here can only count the calls of this. Those in proved.stet see every call of `run`.
