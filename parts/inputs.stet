@@ -1,0 +1,96 @@
+// Runs the user's code on several inputs, which share one budget.
+
+part of growth
+
+// One of the inputs that a claim is checked on. Its value can be anything, such as its own counting
+// function or a seed, and the check hands it back to `run`. That's because Stet can't store a
+// closure, or a function whose failures only the user knows.
+pub data Input<T> { name: Text, value: T }
+
+// The list of inputs was empty.
+pub data NoInputs {}
+
+NoInputs is Shown {
+  fn text(self) -> LogLine { "there are no inputs to check" }
+}
+
+// Two inputs had this name.
+pub data RepeatedName { name: Text }
+
+RepeatedName is Shown {
+  fn text(self) -> LogLine { "more than one input is named {@name}" }
+}
+
+// The user's function returned a count below zero for the input with this name.
+pub data NegativeInputCount { name: Text, size: Count, steps: Int }
+
+NegativeInputCount is Shown {
+  fn text(self) -> LogLine {
+    "the run of {@name} at size {@size} counted {@steps} steps, which is below zero"
+  }
+}
+
+// An unfinished input that's waiting for its next run, with its position in the user's list.
+type Turn { index: Count, spent: Count, cursor: Cursor }
+
+// Runs the inputs in turn, until the budget is spent, all have been tried at the plan's largest
+// size, or a sample is over the bound, if there is one. Returns each input's samples.
+fn measure_inputs<T, E>(
+  inputs: [Input<T>],
+  plan: Plan,
+  spacing: Spacing,
+  run: fn(T, Int) -> Int fails E,
+  bound: Bound? = none,
+) -> List<List<Sample>> fails E | NoInputs | RepeatedName | NegativeInputCount {
+  if inputs.is_empty() { fail NoInputs {} }
+  if repeated_name(inputs) is some(name) { fail RepeatedName { name } }
+
+  first_turns =
+    List.filled_by(inputs.size, index => { Turn { index, spent: 0, cursor: first_cursor(plan) } })
+
+  var waiting = Heap.of(first_turns, (a, b) => a.is_before(b, bound))
+  var measured = List.filled(inputs.size, List<Sample>()), budget_left: Int = plan.budget
+  while waiting.pop((a, b) => a.is_before(b, bound)) is some(turn) {
+    sample = run_input(inputs[turn.index], turn.cursor.size, run)
+    measured[turn.index].push(sample)
+    if sample.steps >= budget_left { break }
+    if bound is some(given) and given.violation(sample) is not none { break }
+
+    budget_left -= sample.steps
+    if sample.size < plan.max_size {
+      cursor = turn.cursor.after(sample.steps, plan, spacing)
+      next = Turn { index: turn.index, spent: turn.spent + sample.steps, cursor }
+      waiting.push(next, (a, b) => a.is_before(b, bound))
+    }
+  }
+
+  measured
+}
+
+// The first name that repeats an earlier one.
+fn repeated_name<T>(inputs: [Input<T>]) -> Text? {
+  var seen = Set<Text>()
+  for input in inputs {
+    if seen.has(input.name) { return input.name }
+    seen.add(input.name)
+  }
+
+  none
+}
+
+// A growth claim shares the budget out evenly, so that a costly input can't starve a cheap one. A
+// bound goes by size, so that it finds a small violation before a large one.
+fn Turn.is_before(self, other: Turn, bound: Bound?) -> Bool {
+  if bound is none {
+    (@spent, @index) < (other.spent, other.index)
+  } else {
+    (@cursor.size, @index) < (other.cursor.size, other.index)
+  }
+}
+
+fn run_input<T, E>(input: Input<T>, size: Count, run: fn(T, Int) -> Int fails E) -> Sample
+    fails E | NegativeInputCount {
+  steps = run(input.value, size)
+  if steps < 0 { fail NegativeInputCount { name: input.name, size, steps } }
+  Sample { size, steps }
+}
