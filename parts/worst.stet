@@ -1,0 +1,112 @@
+// Checks one claim on several inputs, and finds the worst of them.
+
+part of growth
+
+// An input's name, and the usual report on its samples alone. That's none if it was never run.
+pub data InputReport<R: Report> { name: Text, report: R? }
+
+pub InputReport<R: Report> is Shown {
+  fn text(self) -> Text {
+    if @report is some(report) { "{@name}: {report}" } else { "{@name}: not run" }
+  }
+}
+
+// The inputs are in the user's order, and `worst_index` is a position among them.
+pub data InputsReport<R: Report> { inputs: List<InputReport<R>>, worst_index: Count }
+  where worst_index < inputs.size
+
+pub fn InputsReport.worst(self) -> read InputReport<R> { @inputs[@worst_index] }
+
+// An input that wasn't run isn't a pass.
+pub fn InputsReport.holds(self) -> Bool { @inputs.all(input => input.standing() is :holds(_)) }
+
+pub InputsReport<R: Report> is Shown {
+  fn text(self) -> Text {
+    var text = "{@worst()}"
+    for index, input in @inputs {
+      if index != @worst_index { text.add("\n{input}") }
+    }
+
+    text
+  }
+}
+
+// Calls `run` with each input's value at growing sizes, and judges each as `check` does, by its own
+// counts alone. The inputs share the plan's budget, and the one that has spent least goes next.
+pub fn check_inputs<T, E>(
+  claimed: Growth,
+  inputs: [Input<T>],
+  run: fn(T, Int) -> Int fails E,
+  plan: Plan = Plan {},
+) -> InputsReport<GrowthReport> fails E | NoInputs | RepeatedName | NegativeInputCount {
+  measured = measure_inputs(inputs, plan, :growing, run)
+  report_each(inputs, measured, samples => growth_report(claimed, samples))
+}
+
+fn report_each<T, R: Report>(
+  inputs: [Input<T>],
+  measured: [List<Sample>],
+  report_on: fn([Sample]) -> R,
+) -> InputsReport<R> {
+  reports = List.filled_by(inputs.size, i => {
+    report = if measured[i].is_empty() { none } else { some(report_on(measured[i])) }
+    InputReport { name: inputs[i].name, report }
+  })
+
+  worst_index = find_worst(reports.map(input => input.standing()), measured)
+  InputsReport { inputs: reports, worst_index }
+}
+
+// How an input came out. A bound that holds has no closest curve.
+type Standing = breaks_at(Count) | not_run | too_few_sizes | inconclusive | holds(Growth?)
+
+// A lower rank is worse.
+table rank(standing: Standing) -> (Int, Int) {
+  :breaks_at(size)      => (1, size)
+  :not_run              => (2, 0)
+  :too_few_sizes        => (3, 0)
+  :inconclusive         => (4, 0)
+  :holds(some(closest)) => (5, -Int(closest))
+  :holds(none)          => (5, 0)
+}
+
+// The report on one function, for a growth claim or a bound.
+trait Report: Owned + Shown { standing(self) -> Standing uses nothing }
+
+GrowthReport is Report {
+  fn standing(self) -> Standing {
+    match @verdict {
+      :holds(closest) => :holds(closest)
+      :too_few_sizes => :too_few_sizes
+      :exceeded(_) | :inconclusive(_, _) => if @breaks_at is some(size) {
+        :breaks_at(size)
+      } else {
+        :inconclusive
+      }
+    }
+  }
+}
+
+fn InputReport.standing(self) -> Standing {
+  if @report is some(report) { report.standing() } else { :not_run }
+}
+
+// The position of the input with the lowest rank. Those that are level go by their counts at the
+// largest size that they share, and then by their order.
+fn find_worst(standings: [Standing], measured: [List<Sample>]) -> Count {
+  require standings.size == measured.size and standings.size >= 1
+
+  lowest = standings.map(rank).min() else panic("there's at least one input")
+  level = List.filled_by(standings.size, i => i).filter(i => rank(standings[i]) == lowest)
+  shared = measured[level[0]].last_where(sample => {
+    level.all(i => steps_at(sample.size, measured[i]) is not none)
+  }) else return level[0]
+
+  level.max_by(i => {
+    steps_at(shared.size, measured[i]) else panic("they were all run at this size")
+  }) else panic("some input has the lowest rank")
+}
+
+fn steps_at(size: Count, samples: [Sample]) -> Count? {
+  samples.last_where(sample => sample.size == size)?.steps
+}

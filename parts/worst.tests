@@ -1,0 +1,164 @@
+type Cost = fn(Int) -> Int
+
+fn input(name: Str, take cost: Cost) -> Input<Cost> { Input { name, value: cost } }
+
+fn check_costs(
+  claimed: Growth,
+  inputs: [Input<Cost>],
+  plan: Plan = Plan {},
+) -> InputsReport<GrowthReport> {
+  check_inputs(claimed, inputs, (cost, n) => cost(n), plan)
+}
+
+fn times(n: Int, factor: Int) -> Int { factor * n }
+fn times_width(n: Int) -> Int { n * n.bit_width() }
+fn times_root(n: Int) -> Int { n * n.isqrt() }
+fn pairs(n: Int) -> Int { n * (n - 1) / 2 }
+fn square(n: Int) -> Int { n * n }
+
+test "the input that breaks the claim is named, and printed first" {
+  report = check_costs(:linearithmic, [input("shuffled", times_width), input("sorted", pairs)])
+  expect not report.holds() and report.worst().name == "sorted"
+  expect "{report}".lines() == [
+    "sorted: O(n log n) stops holding at size 7: the closest curve is O(n^2)",
+    "shuffled: O(n log n) holds at 52 sizes from 1 to 68422: the closest curve is O(n log n)",
+  ]
+
+  expect report.inputs.map(each => each.name) == ["shuffled", "sorted"]
+  samples = report.inputs.flat_map(each => each.report?.samples else [])
+  expect samples.size == 88 and samples.sum(sample => sample.steps) == 10_479_191
+}
+
+test "a costly input doesn't hide a cheap one that grows faster" {
+  report = check_costs(:linear, [input("hits", times(_, 40)), input("misses", times_width)])
+  expect not report.holds()
+  expect "{report}".lines() == [
+    "misses: O(n) stops holding at size 19: the closest curve is O(n log n)",
+    "hits: O(n) holds at 48 sizes from 1 to 28030: the closest curve is O(n)",
+  ]
+}
+
+test "an input with too few sizes isn't a pass" {
+  inputs = [input("a", times(_, 1)), input("b", times(_, 10))]
+  report = check_costs(:linear, inputs, Plan { budget: 60 })
+  expect not report.holds()
+  expect "{report}".lines() == [
+    "b: O(n) can't be judged at just 2 sizes from 1 to 2: raise the budget or max_size",
+    "a: O(n) holds at 8 sizes from 1 to 8: the closest curve is O(n)",
+  ]
+
+  expect check_costs(:linear, inputs, Plan { max_size: 4, budget: 100 }).worst().name == "b"
+}
+
+test "of inputs that hold, the worst has the steepest curve, and then the highest count" {
+  inputs = [input("sorted", times(_, 1_000)), input("mixed", pairs), input("reversed", square)]
+  report = check_costs(:quadratic, inputs, Plan { max_size: 100 })
+  expect report.holds()
+  expect "{report}".lines() == [
+    "reversed: O(n^2) holds at 23 sizes from 1 to 100: the closest curve is O(n^2)",
+    "sorted: O(n^2) holds at 23 sizes from 1 to 100: the closest curve is O(n)",
+    "mixed: O(n^2) holds at 23 sizes from 1 to 100: the closest curve is O(n^2)",
+  ]
+}
+
+test "an inconclusive input isn't a pass, even if either curve would keep the claim" {
+  report = check_costs(:quadratic, [input("plain", square), input("split", times_root)])
+  expect not report.holds()
+  expect "{report}".lines() == [
+    "split: O(n^2) is inconclusive at 45 sizes from 1 to 14355: O(n log n) and O(n^2) fit about equally well, and either would keep it",
+    "plain: O(n^2) holds at 34 sizes from 1 to 1240: the closest curve is O(n^2)",
+  ]
+}
+
+test "the smallest breaking size is the worst, even if it's a tie's" {
+  report = check_costs(:linear, [input("late", times_width), input("tie", times_root)], Plan {
+    max_size: 1_000,
+  })
+
+  expect report.inputs[0].report?.verdict is some(:exceeded(_))
+  expect report.worst().name == "tie"
+    and report.worst().report?.verdict is some(:inconclusive(_, _))
+}
+
+test "an input that wasn't run is worse than one with too few sizes" {
+  report =
+    check_costs(:linear, ["a", "b", "c"].map(name => input(name, square)), Plan { budget: 1 })
+  expect not report.holds() and report.inputs[1].report is none
+  expect "{report}".lines() == [
+    "b: not run",
+    "a: O(n) can't be judged at just size 1: raise the budget or max_size",
+    "c: not run",
+  ]
+}
+
+test "each standing is worse than those after it, wherever it's listed" {
+  order: List<Standing> = [
+    :breaks_at(0),
+    :breaks_at(9),
+    :not_run,
+    :too_few_sizes,
+    :inconclusive,
+    :holds(:exponential),
+    :holds(:linear),
+    :holds(:constant),
+  ]
+  worse = each(0..7)
+  better = each(worse + 1..8)
+  low = [Sample { size: 1, steps: 1 }].list()
+  high = [Sample { size: 1, steps: 2 }].list()
+  expect find_worst([order[worse], order[better]], [low, high]) == 0
+  expect find_worst([order[better], order[worse]], [high, low]) == 1
+}
+
+fn counts(runs: [(Count, Count)]) -> List<Sample> {
+  runs.map(((size, steps)) => Sample { size, steps })
+}
+
+test "level inputs are compared at the largest size that all of them share" {
+  // That's size 2, since the third skipped size 3. The last input isn't level, so it has no say.
+  measured = [
+    counts([(1, 9), (2, 1), (3, 9), (4, 9)]),
+    counts([(1, 1), (2, 2), (3, 1)]),
+    counts([(1, 1), (2, 2), (4, 99)]),
+    counts([(1, 99)]),
+  ]
+
+  expect find_worst([:inconclusive, :inconclusive, :inconclusive, :holds(:linear)], measured) == 1
+}
+
+test "one input gets the same runs and report as its function alone" (
+  claimed: Growth,
+  plan: Plan,
+  costs: List<Count>,
+) {
+  report =
+    check_inputs(claimed, [Input { name: "only", value: costs }], (own, n) => cycled(own, n), plan)
+  alone = check(claimed, n => cycled(costs, n), plan)
+  expect report.worst().report == alone and report.holds() == alone.holds()
+  expect "{report}" == "only: {alone}"
+}
+
+fn cycled(costs: [Count], n: Int) -> Int {
+  if costs.is_empty() { n } else { costs[n % costs.size] }
+}
+
+data Crashed { size: Int }
+
+fn crash_at(n: Int, size: Int) -> Int {
+  if n < size { n } else { fail Crashed { size } }
+}
+
+test "an input's own failure passes through, and nothing more is run" {
+  inputs: List<Input<fn(Int) -> Int fails Crashed>> = [
+    Input { name: "sound", value: square },
+    Input { name: "fragile", value: crash_at(_, 2) },
+  ]
+
+  var sizes = List<Int>()
+  expect check_inputs(:linear, inputs, (cost, n) => {
+    sizes.push(n)
+    cost(n)
+  }) fails Crashed { size: 2 }
+
+  expect sizes == [1, 1, 2, 2]
+}
