@@ -43,6 +43,19 @@ pub fn check_inputs<T, E>(
   report_each(inputs, measured, samples => growth_report(claimed, samples))
 }
 
+// Calls `run` with each input's value at growing sizes, and stops at the first count that's over
+// the bound. The inputs share the plan's budget, and the one whose next size is smallest goes next.
+pub fn check_bound_on_inputs<T, E>(
+  bound: Bound,
+  inputs: [Input<T>],
+  run: fn(T, Int) -> Int fails E,
+  plan: Plan = Plan {},
+  spacing: Spacing = :growing,
+) -> InputsReport<BoundReport> fails E | NoInputs | RepeatedName | NegativeInputCount {
+  measured = measure_inputs(inputs, plan, spacing, run, bound)
+  report_each(inputs, measured, samples => bound_report(bound, samples))
+}
+
 fn report_each<T, R: Report>(
   inputs: [Input<T>],
   measured: [List<Sample>],
@@ -84,6 +97,12 @@ GrowthReport is Report {
         :inconclusive
       }
     }
+  }
+}
+
+BoundReport is Report {
+  fn standing(self) -> Standing {
+    if @violation is some(found) { :breaks_at(found.size) } else { :holds(none) }
   }
 }
 

@@ -162,3 +162,65 @@ test "an input's own failure passes through, and nothing more is run" {
 
   expect sizes == [1, 1, 2, 2]
 }
+
+fn bound_costs(
+  bound: Bound,
+  inputs: [Input<Cost>],
+  plan: Plan = Plan {},
+  spacing: Spacing = :growing,
+) -> InputsReport<BoundReport> {
+  check_bound_on_inputs(bound, inputs, (cost, n) => cost(n), plan, spacing)
+}
+
+fn flat(_n: Int, steps: Int) -> Int { steps }
+
+test "the first violation of a bound ends the check for every input" {
+  inputs = [input("late", pairs), input("early", square), input("fine", times(_, 1))]
+  report = bound_costs(Bound { linear: 10 }, inputs, spacing: :every_size)
+  expect not report.holds()
+  expect report.inputs.sum(each => each.report?.samples.size else 0) == 32
+  expect "{report}".lines() == [
+    "early: the bound breaks at size 11: the count is 121, and the limit is 110",
+    "late: the bound holds at 11 sizes from 1 to 11",
+    "fine: the bound holds at 10 sizes from 1 to 10",
+  ]
+}
+
+test "of inputs that keep a bound, the worst has the highest count" {
+  inputs = [input("a", times(_, 1)), input("b", times(_, 10))]
+  report = bound_costs(Bound { linear: 10 }, inputs, Plan { max_size: 100 })
+  expect report.holds() and report.worst().name == "b"
+}
+
+test "a bound doesn't hold if an input wasn't run" {
+  inputs = [input("huge", flat(_, 10)), input("small", times(_, 1))]
+  report = bound_costs(Bound { linear: 10 }, inputs, Plan { budget: 10 })
+  expect not report.holds()
+  expect "{report}" == "small: not run\nhuge: the bound holds at size 1"
+}
+
+test "a violation is worse than not being run, even on the run that spends the budget" {
+  inputs = [input("fine", flat(_, 1)), input("over", flat(_, 11)), input("unseen", flat(_, 99))]
+  report = bound_costs(Bound { linear: 10 }, inputs, Plan { budget: each(2, 1_000) })
+  expect "{report}".lines() == [
+    "over: the bound breaks at size 1: the count is 11, and the limit is 10",
+    "fine: the bound holds at size 1",
+    "unseen: not run",
+  ]
+}
+
+test "one input gets the same runs and report on a bound as its function alone" (
+  bound: Bound,
+  first: u16,
+  span: u8,
+  budget: u16,
+  costs: List<Count>,
+  spacing: Spacing,
+) {
+  plan = Plan { first_size: first, max_size: Int(first) + span, budget: Int(budget) + 1 }
+  inputs = [Input { name: "only", value: costs }]
+  report = check_bound_on_inputs(bound, inputs, (own, n) => cycled(own, n), plan, spacing)
+  alone = check_bound(bound, n => cycled(costs, n), plan, spacing)
+  expect report.worst().report?.samples == alone.samples and report.holds() == alone.holds()
+  expect "{report}" == "only: {alone}"
+}
