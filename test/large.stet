@@ -1,5 +1,5 @@
 // Runs each check on a large input, most with a fault at its very end.
-import growth { Bound, Plan, Sample }
+import growth { Bound, Input, Plan, Sample }
 
 const size = 1_000_000
 
@@ -24,4 +24,18 @@ fn main() {
   // Every shorter check is an exact cubic, so each is matched to its end, and then scored.
   cubic = growth.check(:quadratic, n => Int(i128(n) * (n - 1) * (n - 2) / 6), widest)
   if cubic.breaks_at != 7 { panic("{cubic}") }
+
+  // Each input gets every size up to 10, and only the last run of all is over the bound.
+  seeds = List.filled_by(100_000, seed => Input { name: "seed {seed}", value: seed })
+  ten_sizes = Plan { max_size: 10, budget: largest }
+  bounded = growth.check_bound_on_inputs(Bound { linear: 1 }, seeds, (seed, n) => {
+    if seed == seeds.size - 1 and n == 10 { 11 } else { n }
+  }, ten_sizes, :every_size)
+
+  if bounded.holds() or bounded.worst_index != seeds.size - 1 { panic("{bounded.worst()}") }
+
+  // All of these are linear, so they're level until their counts are compared.
+  level = growth.check_inputs(:linear, seeds, (seed, n) => n + seed, ten_sizes)
+  if not level.holds() or level.worst_index != seeds.size - 1 { panic("{level.worst()}") }
+  if "{level}".lines().size != seeds.size { panic("each input gets a line") }
 }
