@@ -84,6 +84,13 @@ pub fn check<E>(claimed: Growth, run: fn(Int) -> Int fails E, plan: Plan = Plan 
 }
 
 fn growth_report(claimed: Growth, take samples: List<Sample>) -> GrowthReport {
+  claim result.claimed == claimed and result.samples == old samples
+  claim result.verdict == judge(claimed, result.samples)
+  claim (result.breaks_at is not none) == rules_out(result.verdict, claimed)
+  claim if result.verdict is :holds(closest) { Int(closest) <= Int(claimed) }
+  claim if result.verdict is :inconclusive(flatter, steeper) { Int(flatter) < Int(steeper) }
+  claim if result.breaks_at is some(size) { is_breaking_size(size, claimed, result.samples) }
+
   verdict = judge(claimed, samples)
   breaks_at = if rules_out(verdict, claimed) { some(breaking_size(claimed, samples)) } else { none }
   GrowthReport { claimed, verdict, breaks_at, samples }

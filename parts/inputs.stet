@@ -42,6 +42,8 @@ fn measure_inputs<T, E>(
   run: fn(T, Int) -> Int fails E,
   bound: Bound? = none,
 ) -> List<List<Sample>> fails E | NoInputs | RepeatedName | NegativeInputCount {
+  claim if succeeds { result.size == inputs.size and inputs.size >= 1 }
+
   if inputs.is_empty() { fail NoInputs {} }
   if repeated_name(inputs) is some(name) { fail RepeatedName { name } }
 
@@ -51,6 +53,11 @@ fn measure_inputs<T, E>(
   var waiting = Heap.of(first_turns, (a, b) => a.is_before(b, bound))
   var measured = List.filled(inputs.size, List<Sample>()), budget_left: Int = plan.budget
   while waiting.pop((a, b) => a.is_before(b, bound)) is some(turn) {
+    invariant measured.size == inputs.size and 0 < budget_left <= plan.budget
+    invariant every queued in waiting.items() {
+      queued.index < inputs.size and queued.spent <= plan.budget - budget_left
+    }
+
     sample = run_input(inputs[turn.index], turn.cursor.size, run)
     measured[turn.index].push(sample)
     if sample.steps >= budget_left { break }

@@ -58,6 +58,9 @@ fn measure<E>(
       cursor.size - last.size <= longest_stride(last.size)
     }
 
+    invariant every sample in samples { sample.size < cursor.size }
+    invariant every run_once(size) returned _ { size < cursor.size }
+
     // So each new sample keeps the growth gradual.
     invariant grows_gradually(samples)
 

@@ -61,6 +61,8 @@ fn report_each<T, R: Report>(
   measured: [List<Sample>],
   report_on: fn([Sample]) -> R,
 ) -> InputsReport<R> {
+  require measured.size == inputs.size and inputs.size >= 1
+
   reports = List.filled_by(inputs.size, i => {
     report = if measured[i].is_empty() { none } else { some(report_on(measured[i])) }
     InputReport { name: inputs[i].name, report }
