@@ -4,6 +4,7 @@
 // the closures that this package gives it. So these pass one that calls a port. A proof sees every
 // call of a port, whichever function makes it, and has to hold for any answers.
 import ./growth { Bound, BoundReport, Growth, GrowthReport, NegativeCount, Plan, Sample, Spacing }
+import ./growth { Input, InputsReport, NegativeInputCount, NoInputs, RepeatedName }
 
 pub data Broken { reason: Int }
 
@@ -73,4 +74,86 @@ spec fn records_every_run(samples: [Sample]) -> Bool {
 
 spec fn has_gone_wrong() -> Bool {
   UserCode.run failed _ or any UserCode.run(_) returned steps { steps < 0 }
+}
+
+// Stands for any code of the user's that has several inputs. Each input's value is a number.
+pub port InputCode {
+  run(input: Int, size: Int) -> Int fails Broken
+}
+
+pub fn check_any_inputs(
+  claimed: Growth,
+  inputs: [Input<Int>],
+  plan: Plan,
+) -> InputsReport<GrowthReport> {
+  claim before InputCode.run(_, size) { may_run_input(size, inputs, plan) }
+
+  // It only fails if the list is refused, or the user's code fails or counts below zero, and the
+  // failure says which.
+  claim fails == (not is_accepted(inputs) or has_an_input_gone_wrong())
+  claim if fails NoInputs(_) { inputs.is_empty() }
+  claim if fails RepeatedName(found) { growth.is_repeated(found.name, inputs) }
+  claim if fails Broken(problem) {
+    any InputCode.run(_, _) failed own { own == problem }
+  }
+
+  claim if fails NegativeInputCount(found) { is_last_run(found, inputs) }
+
+  growth.check_inputs(claimed, inputs, (input, size) => InputCode.run(input, size), plan)
+}
+
+pub fn check_bound_on_any_inputs(
+  bound: Bound,
+  inputs: [Input<Int>],
+  plan: Plan,
+  spacing: Spacing,
+) -> InputsReport<BoundReport> {
+  claim before InputCode.run(_, size) { may_run_input(size, inputs, plan) }
+
+  // It fails just as `check_any_inputs` does.
+  claim fails == (not is_accepted(inputs) or has_an_input_gone_wrong())
+  claim if fails NoInputs(_) { inputs.is_empty() }
+  claim if fails RepeatedName(found) { growth.is_repeated(found.name, inputs) }
+  claim if fails Broken(problem) {
+    any InputCode.run(_, _) failed own { own == problem }
+  }
+
+  claim if fails NegativeInputCount(found) { is_last_run(found, inputs) }
+
+  // No input is run after a violation by any of them.
+  claim before InputCode.run(_, _) {
+    every InputCode.run(_, size) returned steps {
+      size >= 0 and steps * bound.divisor <= bound.exact_sum(size)
+    }
+  }
+
+  growth.check_bound_on_inputs(
+    bound,
+    inputs,
+    (input, size) => InputCode.run(input, size),
+    plan,
+    spacing,
+  )
+}
+
+// The size is within the plan, the inputs together have budget left, and all is well.
+spec fn may_run_input(size: Int, inputs: [Input<Int>], plan: Plan) -> Bool {
+  is_accepted(inputs)
+    and plan.first_size <= size <= plan.max_size
+    and InputCode.run.calls.sum(call => call.result else 0) < plan.budget
+    and not has_an_input_gone_wrong()
+}
+
+spec fn is_accepted(inputs: [Input<Int>]) -> Bool {
+  inputs.size >= 1 and growth.has_distinct_names(inputs)
+}
+
+spec fn is_last_run(found: NegativeInputCount, inputs: [Input<Int>]) -> Bool {
+  last InputCode.run(value, found.size) returned steps
+    and steps == found.steps
+    and inputs.has(Input { name: found.name, value })
+}
+
+spec fn has_an_input_gone_wrong() -> Bool {
+  InputCode.run failed _ or any InputCode.run(_, _) returned steps { steps < 0 }
 }

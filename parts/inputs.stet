@@ -55,7 +55,9 @@ fn measure_inputs<T, E>(
   while waiting.pop((a, b) => a.is_before(b, bound)) is some(turn) {
     invariant measured.size == inputs.size and 0 < budget_left <= plan.budget
     invariant every queued in waiting.items() {
-      queued.index < inputs.size and queued.spent <= plan.budget - budget_left
+      queued.index < inputs.size
+        and queued.spent <= plan.budget - budget_left
+        and plan.first_size <= queued.cursor.size <= plan.max_size
     }
 
     sample = run_input(inputs[turn.index], turn.cursor.size, run)
@@ -76,8 +78,17 @@ fn measure_inputs<T, E>(
 
 // The first name that repeats an earlier one.
 fn repeated_name<T>(inputs: [Input<T>]) -> Text? {
+  claim (result is none) == has_distinct_names(inputs)
+  claim if result is some(name) { is_repeated(name, inputs) }
+
   var seen = Set<Text>()
-  for input in inputs {
+  for at, input in inputs {
+    invariant every name: Text {
+      seen.has(name) == any i in 0..at { inputs[i].name == name }
+    }
+
+    invariant has_distinct_names(inputs[..at])
+
     if seen.has(input.name) { return input.name }
     seen.add(input.name)
   }
@@ -100,4 +111,16 @@ fn run_input<T, E>(input: Input<T>, size: Count, run: fn(T, Int) -> Int fails E)
   steps = run(input.value, size)
   if steps < 0 { fail NegativeInputCount { name: input.name, size, steps } }
   Sample { size, steps }
+}
+
+pub spec fn has_distinct_names<T>(inputs: [Input<T>]) -> Bool {
+  every j in 0..inputs.size {
+    every i in 0..j { inputs[i].name != inputs[j].name }
+  }
+}
+
+pub spec fn is_repeated<T>(name: Str, inputs: [Input<T>]) -> Bool {
+  any j in 0..inputs.size {
+    inputs[j].name == name and any i in 0..j { inputs[i].name == name }
+  }
 }

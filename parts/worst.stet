@@ -88,7 +88,7 @@ table rank(standing: Standing) -> (Int, Int) {
 // The report on one function, for a growth claim or a bound.
 trait Report: Owned + Shown { standing(self) -> Standing uses nothing }
 
-GrowthReport is Report {
+pub GrowthReport is Report {
   fn standing(self) -> Standing {
     match @verdict {
       :holds(closest) => :holds(closest)
@@ -102,7 +102,7 @@ GrowthReport is Report {
   }
 }
 
-BoundReport is Report {
+pub BoundReport is Report {
   fn standing(self) -> Standing {
     if @violation is some(found) { :breaks_at(found.size) } else { :holds(none) }
   }
