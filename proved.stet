@@ -87,6 +87,7 @@ pub fn check_any_inputs(
   plan: Plan,
 ) -> InputsReport<GrowthReport> {
   claim before InputCode.run(_, size) { may_run_input(size, inputs, plan) }
+  claim terminates
 
   // It only fails if the list is refused, or the user's code fails or counts below zero, and the
   // failure says which.
@@ -109,6 +110,7 @@ pub fn check_bound_on_any_inputs(
   spacing: Spacing,
 ) -> InputsReport<BoundReport> {
   claim before InputCode.run(_, size) { may_run_input(size, inputs, plan) }
+  claim terminates
 
   // It fails just as `check_any_inputs` does.
   claim fails == (not is_accepted(inputs) or has_an_input_gone_wrong())

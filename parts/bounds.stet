@@ -90,6 +90,11 @@ pub fn check_bound<E>(
   spacing: Spacing = :growing,
 ) -> BoundReport fails E | NegativeCount {
   claim if succeeds { follows_plan(result.samples, plan) }
+  claim if succeeds {
+    is_start_alone(result.samples, plan, spacing, bound)
+      and is_end_alone(result.samples, plan, bound)
+  }
+
   claim if succeeds { run_once.calls.size == result.samples.size }
   claim fails == (run_once failed _)
   claim if succeeds and result.violation is none { uses_up_plan(result.samples, plan) }

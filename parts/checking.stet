@@ -42,6 +42,11 @@ pub fn check<E>(claimed: Growth, run: fn(Int) -> Int fails E, plan: Plan = Plan 
     follows_plan(result.samples, plan) and uses_up_plan(result.samples, plan)
   }
 
+  claim if succeeds {
+    is_start_alone(result.samples, plan, :growing, none)
+      and is_end_alone(result.samples, plan, none)
+  }
+
   claim if succeeds { run_once.calls.size == result.samples.size }
   claim fails == (run_once failed _)
 

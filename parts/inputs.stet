@@ -43,37 +43,66 @@ fn measure_inputs<T, E>(
   bound: Bound? = none,
 ) -> List<List<Sample>> fails E | NoInputs | RepeatedName | NegativeInputCount {
   claim if succeeds { result.size == inputs.size and inputs.size >= 1 }
+  claim if succeeds {
+    every samples in result { is_start_alone(samples, plan, spacing, bound) }
+  }
+
+  claim if succeeds { is_end_together(result, plan, bound) }
 
   if inputs.is_empty() { fail NoInputs {} }
   if repeated_name(inputs) is some(name) { fail RepeatedName { name } }
 
   first_turns =
-    List.filled_by(inputs.size, index => { Turn { index, spent: 0, cursor: first_cursor(plan) } })
+    List.filled_by(inputs.size, index => Turn { index, spent: 0, cursor: first_cursor(plan) })
 
+  spec listed = first_turns
   var waiting = Heap.of(first_turns, (a, b) => a.is_before(b, bound))
   var measured = List.filled(inputs.size, List<Sample>()), budget_left: Int = plan.budget
-  while waiting.pop((a, b) => a.is_before(b, bound)) is some(turn) {
+  proof all_wait_at_first(listed, waiting.items(), measured, plan, spacing)
+  loop {
+    decreases measured.sum(samples => sizes_left(samples, plan))
+
     invariant measured.size == inputs.size and 0 < budget_left <= plan.budget
+    invariant budget_left == plan.budget - measured.sum(samples => total_steps(samples))
+    invariant are_waiting(waiting.items(), measured, plan, spacing, none)
     invariant every queued in waiting.items() {
-      queued.index < inputs.size
-        and queued.spent <= plan.budget - budget_left
-        and plan.first_size <= queued.cursor.size <= plan.max_size
+      plan.first_size <= queued.cursor.size <= plan.max_size
     }
 
-    sample = run_input(inputs[turn.index], turn.cursor.size, run)
+    invariant every samples in measured {
+      is_start_alone(samples, plan, spacing, bound)
+        and not ends_over(samples, bound)
+        and sizes_left(samples, plan) >= 0
+        and 0 <= total_steps(samples) <= plan.budget - budget_left
+    }
+
+    spec turns = waiting.items()
+    spec before = measured
+    turn = waiting.pop((a, b) => a.is_before(b, bound)) else return measured
+    spec others = waiting.items()
+    proof one_starts_running(turn, others, turns, measured, plan, spacing)
+
+    prove sizes_left(measured[turn.index], plan) > plan.max_size - turn.cursor.size by {
+      next_size_is_larger(measured[turn.index], plan, spacing, bound)
+    }
+
+    input = inputs.get(turn.index) else panic("every turn is an input's")
+    sample = run_input(input, turn.cursor.size, run)
     measured[turn.index].push(sample)
-    if sample.steps >= budget_left { break }
-    if bound is some(given) and given.violation(sample) is not none { break }
+    proof others_still_wait(turn.index, others, before, measured, plan, spacing)
+    prove is_start_alone(measured[turn.index], plan, spacing, bound)
+    if sample.steps >= budget_left { return measured }
+    if bound is some(given) and given.violation(sample) is not none { return measured }
 
     budget_left -= sample.steps
     if sample.size < plan.max_size {
       cursor = turn.cursor.after(sample.steps, plan, spacing)
-      next = Turn { index: turn.index, spent: turn.spent + sample.steps, cursor }
+      spent = turn.spent.checked_add(sample.steps) else panic("it's less than the budget")
+      next = Turn { index: turn.index, spent, cursor }
       waiting.push(next, (a, b) => a.is_before(b, bound))
+      proof it_waits_again(next, others, waiting.items(), measured, plan, spacing)
     }
   }
-
-  measured
 }
 
 // The first name that repeats an earlier one.
@@ -123,4 +152,15 @@ pub spec fn is_repeated<T>(name: Str, inputs: [Input<T>]) -> Bool {
   any j in 0..inputs.size {
     inputs[j].name == name and any i in 0..j { inputs[i].name == name }
   }
+}
+
+// The budget is spent, an input has violated the bound, or every input is finished.
+spec fn is_end_together(measured: [List<Sample>], plan: Plan, bound: Bound?) -> Bool {
+  measured.sum(samples => total_steps(samples)) >= plan.budget
+    or (any samples in measured { ends_over(samples, bound) })
+    or every samples in measured { is_finished(samples, plan) }
+}
+
+spec fn is_finished(samples: [Sample], plan: Plan) -> Bool {
+  samples.last() is some(last) and last.size == plan.max_size
 }

@@ -40,6 +40,10 @@ fn measure<E>(
     every i, sample in result { sample.size == plan.first_size + i }
   }
 
+  claim if succeeds {
+    is_start_alone(result, plan, spacing, bound) and is_end_alone(result, plan, bound)
+  }
+
   // Every run is in the result, and only a run can make it fail.
   claim if succeeds { run_once.calls.size == result.size }
   claim fails == (run_once failed _)
@@ -63,6 +67,10 @@ fn measure<E>(
 
     // So each new sample keeps the growth gradual.
     invariant grows_gradually(samples)
+
+    invariant is_start_alone(samples, plan, spacing, bound)
+      and not is_end_alone(samples, plan, bound)
+    invariant cursor == cursor_after(samples, plan, spacing)
 
     sample = run_once(cursor.size, run)
     samples.push(sample)
@@ -142,6 +150,51 @@ spec fn longest_stride(size: Int) -> Int { max(size / 4, 1) }
 pub spec fn uses_up_plan(samples: [Sample], plan: Plan) -> Bool {
   total_steps(samples) >= plan.budget
     or (samples.last() is some(last) and last.size == plan.max_size)
+}
+
+// A check of one function that gave these counts would begin with just these runs.
+pub spec fn is_start_alone(samples: [Sample], plan: Plan, spacing: Spacing, bound: Bound?) -> Bool {
+  last = samples.last() else return true
+  earlier = samples[..samples.size - 1]
+  is_start_alone(earlier, plan, spacing, bound)
+    and not is_end_alone(earlier, plan, bound)
+    and last.size == cursor_after(earlier, plan, spacing).size
+}
+
+// A check of one function would make no run after these.
+pub spec fn is_end_alone(samples: [Sample], plan: Plan, bound: Bound?) -> Bool {
+  uses_up_plan(samples, plan) or ends_over(samples, bound)
+}
+
+// Two checks that each made just those runs, and got the same counts, ran the same sizes. So the
+// claims that use these two functions leave one input no other runs than a check of its function.
+pub proof fn same_counts_same_runs(
+  a: [Sample],
+  b: [Sample],
+  plan: Plan,
+  spacing: Spacing,
+  bound: Bound?,
+) {
+  require is_start_alone(a, plan, spacing, bound) and is_start_alone(b, plan, spacing, bound)
+  require a.size <= b.size and every i in 0..a.size { a[i].steps == b[i].steps }
+
+  claim a == b[..a.size]
+  claim if is_end_alone(a, plan, bound) { a == b }
+
+  if a.size < b.size {
+    same_counts_same_runs(a, b[..b.size - 1], plan, spacing, bound)
+  } else if a.size > 0 {
+    same_counts_same_runs(a[..a.size - 1], b[..b.size - 1], plan, spacing, bound)
+  }
+}
+
+spec fn cursor_after(samples: [Sample], plan: Plan, spacing: Spacing) -> Cursor {
+  last = samples.last() else return first_cursor(plan)
+  cursor_after(samples[..samples.size - 1], plan, spacing).after(last.steps, plan, spacing)
+}
+
+spec fn ends_over(samples: [Sample], bound: Bound?) -> Bool {
+  samples.last() is some(last) and is_over(last, bound)
 }
 
 spec fn is_over(sample: Sample, bound: Bound?) -> Bool {

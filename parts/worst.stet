@@ -39,6 +39,16 @@ pub fn check_inputs<T, E>(
   run: fn(T, Int) -> Int fails E,
   plan: Plan = Plan {},
 ) -> InputsReport<GrowthReport> fails E | NoInputs | RepeatedName | NegativeInputCount {
+  // Each input gets the sizes that it would get alone, and the check never gives up early.
+  claim if succeeds {
+    every samples in result.measured() { is_start_alone(samples, plan, :growing, none) }
+  }
+
+  claim if succeeds { is_end_together(result.measured(), plan, none) }
+  claim if succeeds and inputs.size == 1 {
+    result.inputs.size == 1 and is_end_alone(result.measured()[0], plan, none)
+  }
+
   measured = measure_inputs(inputs, plan, :growing, run)
   report_each(inputs, measured, samples => growth_report(claimed, samples))
 }
@@ -52,6 +62,16 @@ pub fn check_bound_on_inputs<T, E>(
   plan: Plan = Plan {},
   spacing: Spacing = :growing,
 ) -> InputsReport<BoundReport> fails E | NoInputs | RepeatedName | NegativeInputCount {
+  // Each input gets the sizes that it would get alone, and the check never gives up early.
+  claim if succeeds {
+    every samples in result.measured() { is_start_alone(samples, plan, spacing, bound) }
+  }
+
+  claim if succeeds { is_end_together(result.measured(), plan, bound) }
+  claim if succeeds and inputs.size == 1 {
+    result.inputs.size == 1 and is_end_alone(result.measured()[0], plan, bound)
+  }
+
   measured = measure_inputs(inputs, plan, spacing, run, bound)
   report_each(inputs, measured, samples => bound_report(bound, samples))
 }
@@ -86,9 +106,14 @@ table rank(standing: Standing) -> (Int, Int) {
 }
 
 // The report on one function, for a growth claim or a bound.
-trait Report: Owned + Shown { standing(self) -> Standing uses nothing }
+trait Report: Owned + Shown {
+  standing(self) -> Standing uses nothing
+  spec runs(self) -> [Sample]
+}
 
 pub GrowthReport is Report {
+  spec fn runs(self) -> [Sample] { @samples }
+
   fn standing(self) -> Standing {
     match @verdict {
       :holds(closest) => :holds(closest)
@@ -103,6 +128,8 @@ pub GrowthReport is Report {
 }
 
 pub BoundReport is Report {
+  spec fn runs(self) -> [Sample] { @samples }
+
   fn standing(self) -> Standing {
     if @violation is some(found) { :breaks_at(found.size) } else { :holds(none) }
   }
@@ -117,6 +144,8 @@ fn InputReport.standing(self) -> Standing {
 fn find_worst(standings: [Standing], measured: [List<Sample>]) -> Count {
   require standings.size == measured.size and standings.size >= 1
 
+  claim result < standings.size
+
   lowest = standings.map(rank).min() else panic("there's at least one input")
   level = List.filled_by(standings.size, i => i).filter(i => rank(standings[i]) == lowest)
   shared = measured[level[0]].last_where(sample => {
@@ -130,4 +159,9 @@ fn find_worst(standings: [Standing], measured: [List<Sample>]) -> Count {
 
 fn steps_at(size: Count, samples: [Sample]) -> Count? {
   samples.last_where(sample => sample.size == size)?.steps
+}
+
+// Each input's samples.
+spec fn InputsReport.measured(self) -> List<List<Sample>> {
+  @inputs.map(input => if input.report is some(report) { report.runs() } else { [] })
 }
