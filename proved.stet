@@ -87,6 +87,7 @@ pub fn check_any_inputs(
   plan: Plan,
 ) -> InputsReport<GrowthReport> {
   claim before InputCode.run(_, size) { may_run_input(size, inputs, plan) }
+  claim if succeeds { are_runs_calls(inputs) }
   claim terminates
 
   // It only fails if the list is refused, or the user's code fails or counts below zero, and the
@@ -110,6 +111,7 @@ pub fn check_bound_on_any_inputs(
   spacing: Spacing,
 ) -> InputsReport<BoundReport> {
   claim before InputCode.run(_, size) { may_run_input(size, inputs, plan) }
+  claim if succeeds { are_runs_calls(inputs) }
   claim terminates
 
   // It fails just as `check_any_inputs` does.
@@ -158,4 +160,15 @@ spec fn is_last_run(found: NegativeInputCount, inputs: [Input<Int>]) -> Bool {
 
 spec fn has_an_input_gone_wrong() -> Bool {
   InputCode.run failed _ or any InputCode.run(_, _) returned steps { steps < 0 }
+}
+
+// The claims on the checks say that each input's samples are what `run_input` returned for it. This
+// says that those are the sizes and counts of the user's code on that input's value, with none
+// lost.
+spec fn are_runs_calls(inputs: [Input<Int>]) -> Bool {
+  InputCode.run.calls.size == growth.run_input.calls.size
+    and not any growth.run_input(_, index) returned sample {
+      index >= inputs.size
+        or not InputCode.run(inputs[index].value, sample.size) returned sample.steps
+    }
 }

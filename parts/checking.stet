@@ -55,6 +55,8 @@ pub fn check<E>(claimed: Growth, run: fn(Int) -> Int fails E, plan: Plan = Plan 
     result.claimed == claimed and result.verdict == judge(claimed, result.samples)
   }
 
+  claim if succeeds { result == growth_report(claimed, result.samples) }
+
   // With enough to compare, counts that are exactly a polynomial keep every claim that covers it.
   claim if succeeds and result.verdict is not :too_few_sizes {
     every polynomial: Polynomial {

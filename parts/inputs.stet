@@ -48,6 +48,7 @@ fn measure_inputs<T, E>(
   }
 
   claim if succeeds { is_end_together(result, plan, bound) }
+  claim if succeeds { are_own_runs(result) }
 
   if inputs.is_empty() { fail NoInputs {} }
   if repeated_name(inputs) is some(name) { fail RepeatedName { name } }
@@ -64,6 +65,7 @@ fn measure_inputs<T, E>(
 
     invariant measured.size == inputs.size and 0 < budget_left <= plan.budget
     invariant budget_left == plan.budget - measured.sum(samples => total_steps(samples))
+    invariant are_own_runs(measured)
     invariant are_waiting(waiting.items(), measured, plan, spacing, none)
     invariant every queued in waiting.items() {
       plan.first_size <= queued.cursor.size <= plan.max_size
@@ -86,8 +88,8 @@ fn measure_inputs<T, E>(
       next_size_is_larger(measured[turn.index], plan, spacing, bound)
     }
 
-    input = inputs.get(turn.index) else panic("every turn is an input's")
-    sample = run_input(input, turn.cursor.size, run)
+    if turn.index >= inputs.size { panic("every turn is an input's") }
+    sample = run_input(inputs, turn.index, turn.cursor.size, run)
     measured[turn.index].push(sample)
     proof others_still_wait(turn.index, others, before, measured, plan, spacing)
     prove is_start_alone(measured[turn.index], plan, spacing, bound)
@@ -135,8 +137,16 @@ fn Turn.is_before(self, other: Turn, bound: Bound?) -> Bool {
   }
 }
 
-fn run_input<T, E>(input: Input<T>, size: Count, run: fn(T, Int) -> Int fails E) -> Sample
-    fails E | NegativeInputCount {
+// Claims tell whose run a call of this was by its index.
+fn run_input<T, E>(
+  inputs: [Input<T>],
+  index: Count,
+  size: Count,
+  run: fn(T, Int) -> Int fails E,
+) -> Sample fails E | NegativeInputCount {
+  require index < inputs.size
+
+  input = inputs[index]
   steps = run(input.value, size)
   if steps < 0 { fail NegativeInputCount { name: input.name, size, steps } }
   Sample { size, steps }
@@ -163,4 +173,16 @@ spec fn is_end_together(measured: [List<Sample>], plan: Plan, bound: Bound?) -> 
 
 spec fn is_finished(samples: [Sample], plan: Plan) -> Bool {
   samples.last() is some(last) and last.size == plan.max_size
+}
+
+// Every run is among its own input's samples, and each input has no others.
+spec fn are_own_runs(measured: [List<Sample>]) -> Bool {
+  (every run_input(_, index) returned sample {
+    index < measured.size and measured[index].has(sample)
+  })
+    and every i, samples in measured {
+      every sample in samples {
+        any run_input(_, index) returned own { index == i and own == sample }
+      }
+    }
 }

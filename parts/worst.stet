@@ -49,6 +49,25 @@ pub fn check_inputs<T, E>(
     result.inputs.size == 1 and is_end_alone(result.measured()[0], plan, none)
   }
 
+  // Each input's report is the usual one on its own samples, and all of them have to pass.
+  claim if succeeds {
+    result.has_names_of(inputs) and are_own_runs(result.measured())
+  }
+
+  claim if succeeds {
+    every input in result.inputs {
+      if input.report is some(report) {
+        report.samples.size >= 1 and report == growth_report(claimed, report.samples)
+      }
+    }
+  }
+
+  claim if succeeds {
+    result.holds() == every input in result.inputs {
+      input.report is some(report) and judge(claimed, report.samples) is :holds(_)
+    }
+  }
+
   measured = measure_inputs(inputs, plan, :growing, run)
   report_each(inputs, measured, samples => growth_report(claimed, samples))
 }
@@ -72,7 +91,32 @@ pub fn check_bound_on_inputs<T, E>(
     result.inputs.size == 1 and is_end_alone(result.measured()[0], plan, bound)
   }
 
+  // Each input's report is the usual one on its own samples, and all of them have to pass.
+  claim if succeeds {
+    result.has_names_of(inputs) and are_own_runs(result.measured())
+  }
+
+  claim if succeeds {
+    every input in result.inputs {
+      if input.report is some(report) {
+        report.samples.size >= 1 and identical(report, bound_report(bound, report.samples))
+      }
+    }
+  }
+
+  claim if succeeds {
+    result.holds() == every input in result.inputs {
+      input.report is some(report) and every sample in report.samples { bound.allows(sample) }
+    }
+  }
+
   measured = measure_inputs(inputs, plan, spacing, run, bound)
+  prove every samples in measured {
+    every i in 0..samples.size - 1 { bound.allows(samples[i]) }
+  } by {
+    only_last_is_over(samples, plan, spacing, bound)
+  }
+
   report_each(inputs, measured, samples => bound_report(bound, samples))
 }
 
@@ -164,4 +208,8 @@ fn steps_at(size: Count, samples: [Sample]) -> Count? {
 // Each input's samples.
 spec fn InputsReport.measured(self) -> List<List<Sample>> {
   @inputs.map(input => if input.report is some(report) { report.runs() } else { [] })
+}
+
+spec fn InputsReport.has_names_of<R: Report, T>(self, inputs: [Input<T>]) -> Bool {
+  @inputs.size == inputs.size and every i, input in inputs { @inputs[i].name == input.name }
 }

@@ -111,3 +111,13 @@ proof fn next_size_is_larger(samples: [Sample], plan: Plan, spacing: Spacing, bo
     last.size < cursor_after(samples, plan, spacing).size
   }
 }
+
+proof fn only_last_is_over(samples: [Sample], plan: Plan, spacing: Spacing, bound: Bound) {
+  require is_start_alone(samples, plan, spacing, bound)
+
+  claim every i in 0..samples.size - 1 { bound.allows(samples[i]) }
+
+  if samples.size > 0 {
+    only_last_is_over(samples[..samples.size - 1], plan, spacing, bound)
+  }
+}
