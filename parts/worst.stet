@@ -68,6 +68,16 @@ pub fn check_inputs<T, E>(
     }
   }
 
+  // The worst input never hides another's failure, or a smaller breaking size.
+  claim if succeeds and result.worst().report is some(worst) and worst.holds() { result.holds() }
+  claim if succeeds {
+    every input in result.inputs {
+      if input.report?.breaks_at is some(size) {
+        result.worst().report?.breaks_at is some(smallest) and smallest <= size
+      }
+    }
+  }
+
   measured = measure_inputs(inputs, plan, :growing, run)
   report_each(inputs, measured, samples => growth_report(claimed, samples))
 }
@@ -107,6 +117,14 @@ pub fn check_bound_on_inputs<T, E>(
   claim if succeeds {
     result.holds() == every input in result.inputs {
       input.report is some(report) and every sample in report.samples { bound.allows(sample) }
+    }
+  }
+
+  // The worst input never hides another's failure or violation.
+  claim if succeeds and result.worst().report is some(worst) and worst.holds() { result.holds() }
+  claim if succeeds {
+    every input in result.inputs {
+      if input.report?.violation is not none { result.worst().report?.violation is not none }
     }
   }
 
@@ -189,6 +207,7 @@ fn find_worst(standings: [Standing], measured: [List<Sample>]) -> Count {
   require standings.size == measured.size and standings.size >= 1
 
   claim result < standings.size
+  claim every other in standings { rank(standings[result]) <= rank(other) }
 
   lowest = standings.map(rank).min() else panic("there's at least one input")
   level = List.filled_by(standings.size, i => i).filter(i => rank(standings[i]) == lowest)
