@@ -1,5 +1,7 @@
-// Checks the cost of a few small algorithms. Each one counts its own steps, on its worst input.
-import growth { Bound, Sample }
+// Checks the cost of a few small algorithms. Each one counts its own steps, on its worst input
+// if that's known.
+import growth { Bound, Input, Sample }
+import random
 
 // Removes duplicates from n different items. It looks like one loop, but the search is another.
 fn deduplicate(n: Int) -> Int {
@@ -42,6 +44,25 @@ fn insertion_sort(n: Int) -> Int {
   swaps
 }
 
+// Sorts the numbers below n around the first of each part. They start in order if there's no seed.
+fn quicksort(seed: Int?, n: Int) -> Int {
+  var items = List.filled_by(n, i => i)
+  if seed is some(given) {
+    var rng = random.new(given)
+    rng.shuffle(edit items)
+  }
+
+  var parts: List<List<Int>> = [items], comparisons = 0
+  while parts.pop() is some(part) {
+    pivot = part.first() else continue
+    comparisons += part.size - 1
+    parts.push(part.filter(item => item < pivot))
+    parts.push(part.filter(item => item > pivot))
+  }
+
+  comparisons
+}
+
 // A push writes one item, and first copies all the others if the array is full.
 fn pushes(count: Int, enlarge: fn(Int) -> Int) -> List<Sample> {
   var operations = List<Sample>(), capacity = 1
@@ -68,4 +89,8 @@ fn main() {
   Console.print("array that doubles: {growth.check_amortized(three_each, doubling)}")
   creeping = pushes(100_000, capacity => capacity + 100)
   Console.print("array that adds 100: {growth.check_amortized(three_each, creeping)}")
+
+  var orders = List.filled_by(2, seed => Input<Int?> { name: "seed {seed}", value: seed })
+  orders.push(Input { name: "sorted", value: none })
+  Console.print("quicksort:\n{growth.check_inputs(:linearithmic, orders, quicksort)}")
 }

@@ -11,5 +11,9 @@ test "the demo catches the slow algorithms, and passes the others" {
     "insertion sort, 4 n log n: the bound breaks at size 51: the count is 1275, and the limit is 1224",
     "array that doubles: the credit never runs out",
     "array that adds 100: the credit runs out at index 401 (size 401): it costs 402, with 201 to spend",
+    "quicksort:",
+    "sorted: O(n log n) stops holding at size 7: the closest curve is O(n^2)",
+    "seed 0: O(n log n) holds at 50 sizes from 1 to 43792: the closest curve is O(n log n)",
+    "seed 1: O(n log n) holds at 50 sizes from 1 to 43792: the closest curve is O(n log n)",
   ]
 }
