@@ -95,6 +95,7 @@ pub fn check_bound<E>(
       and is_end_alone(result.samples, plan, bound)
   }
 
+  claim if succeeds { identical(result, bound_report(bound, result.samples)) }
   claim if succeeds { run_once.calls.size == result.samples.size }
   claim fails == (run_once failed _)
   claim if succeeds and result.violation is none { uses_up_plan(result.samples, plan) }

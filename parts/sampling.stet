@@ -188,6 +188,19 @@ pub proof fn same_counts_same_runs(
   }
 }
 
+// So an input's sizes rise, as the claims on `judge` need them to.
+pub proof fn sizes_rise_alone(samples: [Sample], plan: Plan, spacing: Spacing, bound: Bound?) {
+  require is_start_alone(samples, plan, spacing, bound)
+
+  claim sizes_rise(samples)
+  claim if samples.last() is some(last) { last.size <= plan.max_size }
+
+  if samples.size > 0 {
+    sizes_rise_alone(samples[..samples.size - 1], plan, spacing, bound)
+    next_size_is_larger(samples[..samples.size - 1], plan, spacing, bound)
+  }
+}
+
 spec fn cursor_after(samples: [Sample], plan: Plan, spacing: Spacing) -> Cursor {
   last = samples.last() else return first_cursor(plan)
   cursor_after(samples[..samples.size - 1], plan, spacing).after(last.steps, plan, spacing)
