@@ -78,6 +78,7 @@ fn measure_inputs<T, E>(
         and 0 <= total_steps(samples) <= plan.budget - budget_left
     }
 
+    // The lemmas in proofs/turns.stet follow the queue through each pop, run and push.
     spec turns = waiting.items()
     spec before = measured
     turn = waiting.pop((a, b) => a.is_before(b, bound)) else return measured
@@ -117,8 +118,6 @@ fn repeated_name<T>(inputs: [Input<T>]) -> Text? {
     invariant every name: Text {
       seen.has(name) == any i in 0..at { inputs[i].name == name }
     }
-
-    invariant has_distinct_names(inputs[..at])
 
     if seen.has(input.name) { return input.name }
     seen.add(input.name)

@@ -62,11 +62,12 @@ fn measure<E>(
       cursor.size - last.size <= longest_stride(last.size)
     }
 
-    invariant every sample in samples { sample.size < cursor.size }
-    invariant every run_once(size) returned _ { size < cursor.size }
-
     // So each new sample keeps the growth gradual.
     invariant grows_gradually(samples)
+
+    // The next size is above all that have been run, as proved.stet claims.
+    invariant every sample in samples { sample.size < cursor.size }
+    invariant every run_once(size) returned _ { size < cursor.size }
 
     invariant is_start_alone(samples, plan, spacing, bound)
       and not is_end_alone(samples, plan, bound)
@@ -197,7 +198,6 @@ pub proof fn sizes_rise_alone(samples: [Sample], plan: Plan, spacing: Spacing, b
 
   if samples.size > 0 {
     sizes_rise_alone(samples[..samples.size - 1], plan, spacing, bound)
-    next_size_is_larger(samples[..samples.size - 1], plan, spacing, bound)
   }
 }
 

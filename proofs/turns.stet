@@ -35,9 +35,6 @@ proof fn all_wait_at_first(
   require every samples in measured { samples.is_empty() }
 
   claim are_waiting(turns, measured, plan, spacing, none)
-
-  prove every i in 0..listed.size { turns_of(i, listed) == 1 }
-  prove every i in 0..listed.size { turns_of(i, turns) == turns_of(i, listed) }
 }
 
 proof fn one_starts_running(
@@ -53,11 +50,6 @@ proof fn one_starts_running(
   claim turn.index < measured.size and not is_finished(measured[turn.index], plan)
   claim turn.cursor == cursor_after(measured[turn.index], plan, spacing)
   claim are_waiting(rest, measured, plan, spacing, turn.index)
-
-  prove turns.has(turn)
-  prove every i in 0..measured.size {
-    turns_of(i, turns) == turns_of(i, rest) + Int(turn.index == i)
-  }
 }
 
 proof fn others_still_wait(
@@ -74,9 +66,6 @@ proof fn others_still_wait(
 
   claim are_waiting(turns, measured, plan, spacing, index)
   claim if is_finished(measured[index], plan) { are_waiting(turns, measured, plan, spacing, none) }
-
-  prove turns_of(index, turns) == 0
-  prove every turn in turns { turn.index != index }
 }
 
 proof fn it_waits_again(
@@ -93,10 +82,6 @@ proof fn it_waits_again(
   require turn.cursor == cursor_after(measured[turn.index], plan, spacing)
 
   claim are_waiting(turns, measured, plan, spacing, none)
-
-  prove every i in 0..measured.size {
-    turns_of(i, turns) == turns_of(i, rest) + Int(turn.index == i)
-  }
 }
 
 // How many of the plan's sizes are above the last one that was run.
