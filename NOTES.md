@@ -1,10 +1,11 @@
 # Notes
 
 ## Open questions
-None.
+- With several runs at each size, is a bound judged on each run, or on their mean? I judge each run, since a mean could hide a step too many (rules 1 and 2). The check ends at that run (rule 10).
+- If the budget runs out partway through a size, are its other runs still made? I leave them out (rules 10 and 11). The size keeps its sample, which is the mean of fewer runs, and is judged like the rest.
 
 ## Rules that must always hold
-1. An explicit bound is judged exactly. One step too many is a violation, and a count that meets the bound isn't, however large the numbers are.
+1. An explicit bound is judged exactly. One step too many in any run is a violation, and a count that meets the bound isn't, however large the numbers are.
 2. The violation that I'm shown is the first one that was measured.
 3. My code is never run at another size once the budget is spent, or at a size outside my plan. Nor does a check give up while it has budget and sizes left, unless it has found a violation of my bound.
 4. An amortized check shows me the first operation that the credit can't pay for. Later savings never excuse it, and a sequence that's always paid for passes.
@@ -15,9 +16,13 @@ None.
 9. On several inputs, my claim never passes unless each of them was run and keeps it by its own counts. One input's counts never excuse another's.
 10. However many inputs I give, none is run once the budget is spent, or after a violation or a failure.
 11. With just one input, I get the same runs and the same verdict as from a check of one function.
+12. A sample's count is exactly the mean of the runs made for it, rounded up, however large their counts are.
+13. With one run at each size, which is the default, each sample is that run, and repeating has no effect on the runs or the reports.
 
 ## Other rules
-- The budget is in counted steps, and the last run may overspend it.
+- The budget is in counted steps, over every run, and the last run may overspend it.
+- The runs at a size come one after another. The next size is picked from the samples, and a growth claim is judged on them.
+- A violation gives the count of the run that was over. That size's sample is still the mean of its runs so far, so it may be within the bound.
 - The first stride is a full quarter of the first size.
 - A bound's first measured violation is the one reported, with no search between sizes.
 - An explicit bound may pass on very few sizes, or even one.
@@ -39,8 +44,8 @@ None.
 - When curves are scored, a count or a rise of 0 is taken as 1.
 - A bound may be below zero at some size, and then even a count of 0 violates it.
 - An amortized check saves up fractions of a step, and a sequence with no operations passes.
-- Each of several inputs is tried at the sizes that it would get alone, and is finished once it has been run at the plan's largest size. They share the budget.
-- For a growth claim, the next run goes to the unfinished input that has spent least. For a bound, it goes to the one whose next size is smallest. A tie goes to the first listed.
+- Each of several inputs is tried at the sizes that it would get alone, and is finished once it has had its runs at the plan's largest size. They share the budget.
+- An input's turn is its runs at one size. For a growth claim, the next turn goes to the unfinished input that has spent least, over all of its runs. For a bound, it goes to the one whose next size is smallest. A tie goes to the first listed.
 - The worst input is from the first of these groups that has any: those that rule the claim out, by the smallest breaking size, or the one that violated the bound; those that weren't run; those with too few sizes; those that are inconclusive; and those that hold, by the steepest closest curve. A tie in which either curve would break the claim rules it out. Inputs that keep a bound are all level.
-- Of inputs that are still level, the worst has the highest count at the largest size at which all of them were run. If several have that count, or there's no such size, it's the first listed of those.
+- Of inputs that are still level, the worst has the highest sample at the largest size at which all of them were run. If several have that sample, or there's no such size, it's the first listed of those.
 - Inputs' names are compared exactly, and a report prints them as they are. If several are repeated, the failure gives the first one that repeats an earlier name.
