@@ -95,7 +95,10 @@ pub fn check_bound<E>(
       and is_end_alone(result.samples, plan, bound)
   }
 
-  claim if succeeds { identical(result, bound_report(bound, result.samples)) }
+  claim if succeeds {
+    identical(result, bound_report(bound, result.samples, result.samples.last()))
+  }
+
   claim if succeeds { run_once.calls.size == result.samples.size }
   claim fails == (run_once failed _)
   claim if succeeds and result.violation is none { uses_up_plan(result.samples, plan) }
@@ -115,12 +118,13 @@ pub fn check_bound<E>(
     every i, sample in result.samples { sample.size == plan.first_size + i }
   }
 
-  bound_report(bound, measure(plan, spacing, run, bound))
+  measured = measure(plan, spacing, run, bound)
+  bound_report(bound, measured.samples, measured.last_run)
 }
 
-// A violation ends a check, so only the last sample can be one.
-fn bound_report(bound: Bound, take samples: List<Sample>) -> BoundReport {
-  final = samples.last() else panic("only code that was run gets a report")
+// A violation ends a check, so only the last run can be one.
+fn bound_report(bound: Bound, take samples: List<Sample>, last_run: Sample?) -> BoundReport {
+  final = last_run else panic("only code that was run gets a report")
   BoundReport { violation: bound.violation(final), samples }
 }
 

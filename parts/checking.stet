@@ -82,7 +82,7 @@ pub fn check<E>(claimed: Growth, run: fn(Int) -> Int fails E, plan: Plan = Plan 
     is_breaking_size(size, claimed, result.samples)
   }
 
-  samples = measure(plan, :growing, run)
+  samples = measure(plan, :growing, run).samples
   prove sizes_rise(large_samples(samples)) by {
     still_rise_from(max(samples[samples.size - 1].size.isqrt(), 2), samples)
   }

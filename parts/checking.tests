@@ -161,7 +161,8 @@ type Factor = Int where 1 <= it <= 12
 
 test "counts that end at over five times the claimed curve never pass" (climb: [Factor; 3]) {
   (claimed, power) = each((Growth.constant, 0), (:linear, 1), (:quadratic, 2), (:cubic, 3))
-  var samples = measure(Plan { max_size: 50_000, budget: 1 << 60 }, :growing, n => n.pow(power))
+  var samples =
+    measure(Plan { max_size: 50_000, budget: 1 << 60 }, :growing, n => n.pow(power)).samples
 
   // Each of the last three counts gains a factor of its own on the one before.
   var gain = 1

@@ -34,21 +34,21 @@ NegativeInputCount is Shown {
 type Turn { index: Count, spent: Count, cursor: Cursor }
 
 // Runs the inputs in turn, until the budget is spent, all have been tried at the plan's largest
-// size, or a sample is over the bound, if there is one. Returns each input's samples.
+// size, or a sample is over the bound, if there is one. Returns what each input's runs showed.
 fn measure_inputs<T, E>(
   inputs: [Input<T>],
   plan: Plan,
   spacing: Spacing,
   run: fn(T, Int) -> Int fails E,
   bound: Bound? = none,
-) -> List<List<Sample>> fails E | NoInputs | RepeatedName | NegativeInputCount {
+) -> List<Measured> fails E | NoInputs | RepeatedName | NegativeInputCount {
   claim if succeeds { result.size == inputs.size and inputs.size >= 1 }
   claim if succeeds {
-    every samples in result { is_start_alone(samples, plan, spacing, bound) }
+    every own in result { is_start_alone(own.samples, plan, spacing, bound) }
   }
 
-  claim if succeeds { is_end_together(result, plan, bound) }
-  claim if succeeds { are_own_runs(result) }
+  claim if succeeds { is_end_together(samples_of(result), plan, bound) }
+  claim if succeeds { are_own_runs(samples_of(result)) }
 
   if inputs.is_empty() { fail NoInputs {} }
   if repeated_name(inputs) is some(name) { fail RepeatedName { name } }
@@ -58,20 +58,20 @@ fn measure_inputs<T, E>(
 
   spec listed = first_turns
   var waiting = Heap.of(first_turns, (a, b) => a.is_before(b, bound))
-  var measured = List.filled(inputs.size, List<Sample>()), budget_left: Int = plan.budget
-  proof all_wait_at_first(listed, waiting.items(), measured, plan, spacing)
+  var measured = List.filled(inputs.size, Measured {}), budget_left: Int = plan.budget
+  proof all_wait_at_first(listed, waiting.items(), samples_of(measured), plan, spacing)
   loop {
-    decreases measured.sum(samples => sizes_left(samples, plan))
+    decreases samples_of(measured).sum(samples => sizes_left(samples, plan))
 
     invariant measured.size == inputs.size and 0 < budget_left <= plan.budget
-    invariant budget_left == plan.budget - measured.sum(samples => total_steps(samples))
-    invariant are_own_runs(measured)
-    invariant are_waiting(waiting.items(), measured, plan, spacing, none)
+    invariant budget_left == plan.budget - samples_of(measured).sum(samples => total_steps(samples))
+    invariant are_own_runs(samples_of(measured))
+    invariant are_waiting(waiting.items(), samples_of(measured), plan, spacing, none)
     invariant every queued in waiting.items() {
       plan.first_size <= queued.cursor.size <= plan.max_size
     }
 
-    invariant every samples in measured {
+    invariant every samples in samples_of(measured) {
       is_start_alone(samples, plan, spacing, bound)
         and not ends_over(samples, bound)
         and sizes_left(samples, plan) >= 0
@@ -80,20 +80,20 @@ fn measure_inputs<T, E>(
 
     // The lemmas in proofs/turns.stet follow the queue through each pop, run and push.
     spec turns = waiting.items()
-    spec before = measured
+    spec before = samples_of(measured)
     turn = waiting.pop((a, b) => a.is_before(b, bound)) else return measured
     spec others = waiting.items()
-    proof one_starts_running(turn, others, turns, measured, plan, spacing)
+    proof one_starts_running(turn, others, turns, before, plan, spacing)
 
-    prove sizes_left(measured[turn.index], plan) > plan.max_size - turn.cursor.size by {
-      next_size_is_larger(measured[turn.index], plan, spacing, bound)
+    prove sizes_left(measured[turn.index].samples, plan) > plan.max_size - turn.cursor.size by {
+      next_size_is_larger(measured[turn.index].samples, plan, spacing, bound)
     }
 
     if turn.index >= inputs.size { panic("every turn is an input's") }
     sample = run_input(inputs, turn.index, turn.cursor.size, run)
-    measured[turn.index].push(sample)
-    proof others_still_wait(turn.index, others, before, measured, plan, spacing)
-    prove is_start_alone(measured[turn.index], plan, spacing, bound)
+    measured[turn.index].add(sample)
+    proof others_still_wait(turn.index, others, before, samples_of(measured), plan, spacing)
+    prove is_start_alone(measured[turn.index].samples, plan, spacing, bound)
     if sample.steps >= budget_left { return measured }
     if bound is some(given) and given.violation(sample) is not none { return measured }
 
@@ -103,7 +103,7 @@ fn measure_inputs<T, E>(
       spent = turn.spent.checked_add(sample.steps) else panic("it's less than the budget")
       next = Turn { index: turn.index, spent, cursor }
       waiting.push(next, (a, b) => a.is_before(b, bound))
-      proof it_waits_again(next, others, waiting.items(), measured, plan, spacing)
+      proof it_waits_again(next, others, waiting.items(), samples_of(measured), plan, spacing)
     }
   }
 }
@@ -162,6 +162,8 @@ pub spec fn is_repeated<T>(name: Str, inputs: [Input<T>]) -> Bool {
     inputs[j].name == name and any i in 0..j { inputs[i].name == name }
   }
 }
+
+spec fn samples_of(measured: [Measured]) -> List<List<Sample>> { measured.map(own => own.samples) }
 
 // The budget is spent, an input has violated the bound, or every input is finished.
 spec fn is_end_together(measured: [List<Sample>], plan: Plan, bound: Bound?) -> Bool {

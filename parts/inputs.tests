@@ -101,7 +101,7 @@ test "the runs agree with a plain model" (
   plan = Plan { first_size: first, max_size: Int(first) + span, budget: Int(budget) + 1 }
   bound = limit.map(constant => Bound { constant })
   unlimited = Plan { ..plan, budget: Int.max_value() }
-  alone = costs.map(own => measure(unlimited, spacing, n => listed_cost(own, n)))
+  alone = costs.map(own => measure(unlimited, spacing, n => listed_cost(own, n)).samples)
 
   var runs = List<(Int, Int)>()
   inputs = List.filled_by(costs.size, i => Input { name: "{i}", value: i })
@@ -111,5 +111,7 @@ test "the runs agree with a plain model" (
   }, bound)
 
   expect runs == model_runs(alone, plan.budget, bound)
-  for i, samples in measured { expect samples == alone[i][..runs.count(run => run.0 == i)] }
+  for i, own in measured {
+    expect own.samples == alone[i][..runs.count(run => run.0 == i)]
+  }
 }

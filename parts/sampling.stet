@@ -19,6 +19,14 @@ NegativeCount is Shown {
   }
 }
 
+// What one function's runs have shown. Only the last of them can be over a bound.
+type Measured { samples: List<Sample> = [], last_run: Sample? = none }
+
+fn Measured.add(edit self, run: Sample) {
+  @samples.push(run)
+  @last_run = run
+}
+
 // Runs the user's code at growing sizes, until the budget is spent, the plan's largest size has
 // been tried, or a sample is over the bound, if there is one.
 fn measure<E>(
@@ -26,30 +34,33 @@ fn measure<E>(
   spacing: Spacing,
   run: fn(Int) -> Int fails E,
   bound: Bound? = none,
-) -> List<Sample> fails E | NegativeCount {
-  claim if succeeds { follows_plan(result, plan) }
+) -> Measured fails E | NegativeCount {
+  claim if succeeds { follows_plan(result.samples, plan) }
   claim if succeeds {
-    every i in 0..result.size - 1 { not is_over(result[i], bound) }
+    every i in 0..result.samples.size - 1 { not is_over(result.samples[i], bound) }
   }
 
   claim if succeeds {
-    is_over(result[result.size - 1], bound) or uses_up_plan(result, plan)
+    is_over(result.samples[result.samples.size - 1], bound) or uses_up_plan(result.samples, plan)
   }
 
   claim if succeeds and spacing is :every_size {
-    every i, sample in result { sample.size == plan.first_size + i }
+    every i, sample in result.samples { sample.size == plan.first_size + i }
   }
 
   claim if succeeds {
-    is_start_alone(result, plan, spacing, bound) and is_end_alone(result, plan, bound)
+    is_start_alone(result.samples, plan, spacing, bound)
+      and is_end_alone(result.samples, plan, bound)
   }
 
   // Every run is in the result, and only a run can make it fail.
-  claim if succeeds { run_once.calls.size == result.size }
+  claim if succeeds { run_once.calls.size == result.samples.size }
   claim fails == (run_once failed _)
 
-  var samples = List<Sample>(), cursor = first_cursor(plan), budget_left: Int = plan.budget
+  var measured = Measured {}, cursor = first_cursor(plan), budget_left: Int = plan.budget
   loop {
+    spec samples = measured.samples
+
     decreases plan.max_size - cursor.size
 
     // The first sample is at the first size, and what's left of the budget is never nothing.
@@ -74,9 +85,9 @@ fn measure<E>(
     invariant cursor == cursor_after(samples, plan, spacing)
 
     sample = run_once(cursor.size, run)
-    samples.push(sample)
-    if sample.steps >= budget_left or sample.size == plan.max_size { return samples }
-    if bound is some(given) and given.violation(sample) is not none { return samples }
+    measured.add(sample)
+    if sample.steps >= budget_left or sample.size == plan.max_size { return measured }
+    if bound is some(given) and given.violation(sample) is not none { return measured }
 
     budget_left -= sample.steps
     cursor = cursor.after(sample.steps, plan, spacing)

@@ -1,4 +1,6 @@
-fn sample_all(plan: Plan, run: fn(Int) -> Int) -> List<Sample> { measure(plan, :growing, run) }
+fn sample_all(plan: Plan, run: fn(Int) -> Int) -> List<Sample> {
+  measure(plan, :growing, run).samples
+}
 
 test "sizes grow from the plan's first to its largest" {
   sizes = sample_all(Plan { max_size: 50 }, n => n).map(sample => sample.size)

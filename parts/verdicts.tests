@@ -1,7 +1,7 @@
 import random
 
 fn verdict_on(claimed: Growth, run: fn(Int) -> Int) -> Verdict {
-  judge(claimed, measure(Plan {}, :growing, run))
+  judge(claimed, measure(Plan {}, :growing, run).samples)
 }
 
 fn lg(n: Int) -> Int { n.bit_width() }
@@ -33,7 +33,8 @@ test "a small plan never rules out a true claim, and from size 10 on never passe
   actual = each(Growth.all)
   for first_size in 0..=5 {
     for max_size in [7, 10, 16, 25, 40, 64, 100, 300, 900] {
-      samples = measure(Plan { first_size, max_size }, :growing, n => typical_count(actual, n))
+      samples =
+        measure(Plan { first_size, max_size }, :growing, n => typical_count(actual, n)).samples
       for claimed in Growth.all {
         verdict = judge(claimed, samples)
         if Int(actual) <= Int(claimed) {
@@ -173,7 +174,7 @@ test "the gain that's allowed is the same wherever the plan starts" {
   samples = measure(plan, :growing, n => {
     steps = 100.0 * F64(n).powi(power) * F64(max(n, 1)).ln().pow(log_power)
     1 + (steps.to_int() else panic("it's small"))
-  })
+  }).samples
 
   expect judge(claimed, samples) == verdict
 }
@@ -219,8 +220,12 @@ test "a constant in the counts doesn't change their curve" (
   // that's added to the curve may be above or below zero.
   offset = setup - smooth_count(actual, starts_at)
   plan = Plan { first_size, max_size: each(64, 1_000), budget: 1 << 60 }
-  samples =
-    measure(plan, :growing, n => if n < starts_at { 0 } else { offset + smooth_count(actual, n) })
+  samples = measure(plan, :growing, n => if n < starts_at {
+    0
+  } else {
+    offset + smooth_count(actual, n)
+  }).samples
+
   for claimed in Growth.all {
     verdict = judge(claimed, samples)
     if actual is :exponential {

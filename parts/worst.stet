@@ -79,7 +79,7 @@ pub fn check_inputs<T, E>(
   }
 
   measured = measure_inputs(inputs, plan, :growing, run)
-  report_each(inputs, measured, samples => growth_report(claimed, samples))
+  report_each(inputs, measured, own => growth_report(claimed, own.samples))
 }
 
 // Calls `run` with each input's value at growing sizes, and stops at the first count that's over
@@ -109,7 +109,8 @@ pub fn check_bound_on_inputs<T, E>(
   claim if succeeds {
     every input in result.inputs {
       if input.report is some(report) {
-        report.samples.size >= 1 and identical(report, bound_report(bound, report.samples))
+        report.samples.size >= 1
+          and identical(report, bound_report(bound, report.samples, report.samples.last()))
       }
     }
   }
@@ -129,24 +130,24 @@ pub fn check_bound_on_inputs<T, E>(
   }
 
   measured = measure_inputs(inputs, plan, spacing, run, bound)
-  prove every samples in measured {
+  prove every samples in samples_of(measured) {
     every i in 0..samples.size - 1 { bound.allows(samples[i]) }
   } by {
     only_last_is_over(samples, plan, spacing, bound)
   }
 
-  report_each(inputs, measured, samples => bound_report(bound, samples))
+  report_each(inputs, measured, own => bound_report(bound, own.samples, own.last_run))
 }
 
 fn report_each<T, R: Report>(
   inputs: [Input<T>],
-  measured: [List<Sample>],
-  report_on: fn([Sample]) -> R,
+  measured: [Measured],
+  report_on: fn(Measured) -> R,
 ) -> InputsReport<R> {
   require measured.size == inputs.size and inputs.size >= 1
 
   reports = List.filled_by(inputs.size, i => {
-    report = if measured[i].is_empty() { none } else { some(report_on(measured[i])) }
+    report = if measured[i].samples.is_empty() { none } else { some(report_on(measured[i])) }
     InputReport { name: inputs[i].name, report }
   })
 
@@ -203,7 +204,7 @@ fn InputReport.standing(self) -> Standing {
 
 // The position of the input with the lowest rank. Those that are level go by their counts at the
 // largest size that they share, and then by their order.
-fn find_worst(standings: [Standing], measured: [List<Sample>]) -> Count {
+fn find_worst(standings: [Standing], measured: [Measured]) -> Count {
   require standings.size == measured.size and standings.size >= 1
 
   claim result < standings.size
@@ -211,12 +212,12 @@ fn find_worst(standings: [Standing], measured: [List<Sample>]) -> Count {
 
   lowest = standings.map(rank).min() else panic("there's at least one input")
   level = List.filled_by(standings.size, i => i).filter(i => rank(standings[i]) == lowest)
-  shared = measured[level[0]].last_where(sample => {
-    level.all(i => steps_at(sample.size, measured[i]) is not none)
+  shared = measured[level[0]].samples.last_where(sample => {
+    level.all(i => steps_at(sample.size, measured[i].samples) is not none)
   }) else return level[0]
 
   level.max_by(i => {
-    steps_at(shared.size, measured[i]) else panic("they were all run at this size")
+    steps_at(shared.size, measured[i].samples) else panic("they were all run at this size")
   }) else panic("some input has the lowest rank")
 }
 

@@ -104,14 +104,14 @@ test "each standing is worse than those after it, wherever it's listed" {
   ]
   worse = each(0..7)
   better = each(worse + 1..8)
-  low = [Sample { size: 1, steps: 1 }].list()
-  high = [Sample { size: 1, steps: 2 }].list()
+  low = counts([(1, 1)])
+  high = counts([(1, 2)])
   expect find_worst([order[worse], order[better]], [low, high]) == 0
   expect find_worst([order[better], order[worse]], [high, low]) == 1
 }
 
-fn counts(runs: [(Count, Count)]) -> List<Sample> {
-  runs.map(((size, steps)) => Sample { size, steps })
+fn counts(runs: [(Count, Count)]) -> Measured {
+  Measured { samples: runs.map(((size, steps)) => Sample { size, steps }) }
 }
 
 test "level inputs are compared at the largest size that all of them share" {
