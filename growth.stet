@@ -15,5 +15,6 @@ must only panic explicitly
 // A size or a number of steps.
 pub type Count = Int where it >= 0
 
-// What one run, or one operation of a sequence, cost at some size.
+// What a run, or one operation of a sequence, cost at some size. In a report, it's the mean of the
+// runs at that size, rounded up.
 pub data Sample { size: Count, steps: Count }

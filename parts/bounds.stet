@@ -66,7 +66,8 @@ fn divide_down(dividend: Integer, divisor: Int) -> Integer {
 // A run that took more steps than its bound allows.
 pub data Violation { size: Count, steps: Count, limit: Integer }
 
-// The samples are in the order that they were measured, and a violation is always the last of them.
+// The samples are in the order that they were measured. A violation is always the last run, and
+// the last sample is the mean of that run and any others at its size.
 pub data BoundReport { violation: Violation?, samples: List<Sample> }
 
 pub fn BoundReport.holds(self) -> Bool { @violation is none }
@@ -81,7 +82,7 @@ pub BoundReport is Shown {
   }
 }
 
-// Calls `run` at growing sizes, and stops at the first whose count of steps is over the bound.
+// Calls `run` at growing sizes, and stops at the first run whose count is over the bound.
 // Sizes that weren't tried aren't judged, so use `:every_size` to find the very smallest violation.
 pub fn check_bound<E>(
   bound: Bound,

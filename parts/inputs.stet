@@ -33,8 +33,8 @@ NegativeInputCount is Shown {
 // An unfinished input that's waiting for its next run, with its position in the user's list.
 type Turn { index: Count, spent: Count, cursor: Cursor }
 
-// Runs the inputs in turn, until the budget is spent, all have been tried at the plan's largest
-// size, or a sample is over the bound, if there is one. Returns what each input's runs showed.
+// Runs the inputs in turn, until the budget is spent, all have had their runs at the plan's largest
+// size, or a run is over the bound, if there is one. Returns what each input's runs showed.
 fn measure_inputs<T, E>(
   inputs: [Input<T>],
   plan: Plan,
@@ -91,14 +91,14 @@ fn measure_inputs<T, E>(
 
     if turn.index >= inputs.size { panic("every turn is an input's") }
     sample = run_input(inputs, turn.index, turn.cursor.size, run)
-    measured[turn.index].add(sample)
+    measured[turn.index].add(turn.cursor, sample.steps)
     proof others_still_wait(turn.index, others, before, samples_of(measured), plan, spacing)
     prove is_start_alone(measured[turn.index].samples, plan, spacing, bound)
     if sample.steps >= budget_left { return measured }
     if bound is some(given) and given.violation(sample) is not none { return measured }
 
     budget_left -= sample.steps
-    if sample.size < plan.max_size {
+    if not turn.cursor.is_last(plan) {
       cursor = turn.cursor.after(sample.steps, plan, spacing)
       spent = turn.spent.checked_add(sample.steps) else panic("it's less than the budget")
       next = Turn { index: turn.index, spent, cursor }
@@ -127,8 +127,10 @@ fn repeated_name<T>(inputs: [Input<T>]) -> Text? {
 }
 
 // A growth claim shares the budget out evenly, so that a costly input can't starve a cheap one. A
-// bound goes by size, so that it finds a small violation before a large one.
+// bound goes by size, so that it finds a small violation before a large one. Either way, an
+// input that's partway through a size keeps its turn.
 fn Turn.is_before(self, other: Turn, bound: Bound?) -> Bool {
+  if @cursor.runs != other.cursor.runs { return @cursor.runs > other.cursor.runs }
   if bound is none {
     (@spent, @index) < (other.spent, other.index)
   } else {

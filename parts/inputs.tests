@@ -30,6 +30,17 @@ test "for a bound, the smallest size goes next, and a violation ends the check" 
   expect runs_of(["b", "a"], Plan {}, cheap_or_costly, Bound { constant: 29 }) == "b1 a1 b2 a2 b3"
 }
 
+test "an input's turn is its runs at one size, and it has spent them all" {
+  plan = Plan { max_size: 3, runs_per_size: 2 }
+  expect runs_of(["a", "b"], plan, cheap_or_costly) == "a1 a1 b1 b1 a2 a2 a3 a3 b2 b2 b3 b3"
+  expect runs_of(["a", "b"], plan, cheap_or_costly, Bound { linear: 10 })
+    == "a1 a1 b1 b1 a2 a2 b2 b2 a3 a3 b3 b3"
+}
+
+test "a budget that's spent partway through a turn allows no further run" {
+  expect runs_of(["a", "b"], Plan { budget: 40, runs_per_size: 3 }, (_, _) => 10) == "a1 a1 a1 b1"
+}
+
 test "a budget that's spent to the last step allows no input a further run" {
   expect runs_of(["a", "b", "c"], Plan { budget: 20 }, (_, _) => 10) == "a1 b1"
   expect runs_of(["a", "b", "c"], Plan { budget: 21 }, (_, _) => 10) == "a1 b1 c1"

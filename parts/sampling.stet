@@ -2,10 +2,14 @@
 
 part of growth
 
-// Which sizes a check may try, and how many steps it may spend on all of them together. A run's
-// cost isn't known until it's over, so the last one may overspend.
-pub data Plan { first_size: Count = 1, max_size: Count = 1 << 20, budget: Count = 10_000_000 }
-  where first_size <= max_size and budget >= 1
+// Which sizes a check may try, how many times it runs each, and how many steps it may spend on all
+// of those runs together. A run's cost isn't known until it's over, so the last one may overspend.
+pub data Plan {
+  first_size: Count = 1,
+  max_size: Count = 1 << 20,
+  budget: Count = 10_000_000,
+  runs_per_size: Count = 1,
+} where first_size <= max_size and budget >= 1 and runs_per_size >= 1
 
 // With `growing`, each size is up to a quarter larger than the one before.
 pub type Spacing = growing | every_size
@@ -19,16 +23,19 @@ NegativeCount is Shown {
   }
 }
 
-// What one function's runs have shown. Only the last of them can be over a bound.
+// What one function's runs have shown. Each size has one sample, which is the mean of its runs. A
+// mean could hide a run that's over a bound, and only the last run can be, so that one is kept.
 type Measured { samples: List<Sample> = [], last_run: Sample? = none }
 
-fn Measured.add(edit self, run: Sample) {
-  @samples.push(run)
-  @last_run = run
+// Records the run that was made at the cursor.
+fn Measured.add(edit self, cursor: Cursor, steps: Count) {
+  if cursor.runs > 0 { _ = @samples.pop() }
+  @samples.push(Sample { size: cursor.size, steps: cursor.mean_with(steps) })
+  @last_run = Sample { size: cursor.size, steps }
 }
 
 // Runs the user's code at growing sizes, until the budget is spent, the plan's largest size has
-// been tried, or a sample is over the bound, if there is one.
+// had its runs, or a run is over the bound, if there is one.
 fn measure<E>(
   plan: Plan,
   spacing: Spacing,
@@ -85,8 +92,8 @@ fn measure<E>(
     invariant cursor == cursor_after(samples, plan, spacing)
 
     sample = run_once(cursor.size, run)
-    measured.add(sample)
-    if sample.steps >= budget_left or sample.size == plan.max_size { return measured }
+    measured.add(cursor, sample.steps)
+    if sample.steps >= budget_left or cursor.is_last(plan) { return measured }
     if bound is some(given) and given.violation(sample) is not none { return measured }
 
     budget_left -= sample.steps
@@ -94,15 +101,36 @@ fn measure<E>(
   }
 }
 
-// The size that a function is to be run at next, with its last stride and its highest count so far.
-type Cursor { size: Count, stride: Count, highest: Count }
+// The size that a function is to be run at next, with its last stride and its highest sample so
+// far. It has had `runs` runs at this size already, and their counts add up to `total`.
+type Cursor { size: Count, stride: Count, highest: Count, runs: Count = 0, total: i128 = 0 }
+  where 0 <= total <= i128(runs) * Int.max_value()
 
 fn first_cursor(plan: Plan) -> Cursor {
   Cursor { size: plan.first_size, stride: max(plan.first_size / 4, 1), highest: 0 }
 }
 
-// Where to go once the run at this size has counted `steps`.
+// Whether the plan has no run after this one.
+fn Cursor.is_last(self, plan: Plan) -> Bool {
+  @size == plan.max_size and @runs == plan.runs_per_size - 1
+}
+
+// The mean of this size's runs, rounded up, once one more has counted `steps`.
+fn Cursor.mean_with(self, steps: Count) -> Count {
+  Int((@total + steps + @runs) / (i128(@runs) + 1))
+}
+
+// Where to go once this run has counted `steps`.
 fn Cursor.after(self, steps: Count, plan: Plan, spacing: Spacing) -> Cursor {
+  if @runs < plan.runs_per_size - 1 {
+    return Cursor { ..self, runs: @runs + 1, total: @total + steps }
+  }
+
+  @at_next_size(@mean_with(steps), plan, spacing)
+}
+
+// Where to go once this size's sample has the count `steps`.
+fn Cursor.at_next_size(self, steps: Count, plan: Plan, spacing: Spacing) -> Cursor {
   stride = match spacing {
     :growing => next_stride(@stride, Sample { size: @size, steps }, @highest)
     :every_size => 1

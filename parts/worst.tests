@@ -126,11 +126,16 @@ test "level inputs are compared at the largest size that all of them share" {
   expect find_worst([:inconclusive, :inconclusive, :inconclusive, :holds(:linear)], measured) == 1
 }
 
+// Runs that count nothing never spend the budget, so a plan could ask for 2^63 of them.
+type FewRuns = Int where 1 <= it <= 4
+
 test "one input gets the same runs and report as its function alone" (
   claimed: Growth,
-  plan: Plan,
+  drawn: Plan,
+  runs: FewRuns,
   costs: List<Count>,
 ) {
+  plan = Plan { ..drawn, runs_per_size: runs }
   report =
     check_inputs(claimed, [Input { name: "only", value: costs }], (own, n) => cycled(own, n), plan)
   alone = check(claimed, n => cycled(costs, n), plan)
@@ -214,13 +219,50 @@ test "one input gets the same runs and report on a bound as its function alone" 
   first: u16,
   span: u8,
   budget: u16,
+  runs_per_size: FewRuns,
   costs: List<Count>,
   spacing: Spacing,
 ) {
-  plan = Plan { first_size: first, max_size: Int(first) + span, budget: Int(budget) + 1 }
+  plan = Plan {
+    first_size: first,
+    max_size: Int(first) + span,
+    budget: Int(budget) + 1,
+    runs_per_size,
+  }
+
   inputs = [Input { name: "only", value: costs }]
   report = check_bound_on_inputs(bound, inputs, (own, n) => cycled(own, n), plan, spacing)
   alone = check_bound(bound, n => cycled(costs, n), plan, spacing)
   expect report.worst().report?.samples == alone.samples and report.holds() == alone.holds()
   expect "{report}" == "only: {alone}"
+}
+
+test "the worst of inputs that were run twice at each size has the highest mean" {
+  inputs = [input("a", times(_, 1)), input("b", times(_, 10))]
+  report = bound_costs(Bound { linear: 10 }, inputs, Plan { max_size: 3, runs_per_size: 2 })
+  expect report.holds() and report.worst().name == "b"
+}
+
+test "an input's one unlucky run violates a bound, and nothing more is run" {
+  inputs = [
+    Input { name: "steady", value: [9, 9, 9] },
+    Input { name: "unlucky", value: [1, 11, 1] },
+  ]
+  var runs = 0
+  report = check_bound_on_inputs(
+    Bound { constant: 10 },
+    inputs,
+    (costs, _) => {
+      runs += 1
+      costs[(runs - 1) % 3]
+    },
+    Plan { runs_per_size: 3 },
+  )
+
+  expect runs == 5 and not report.holds()
+  expect report.worst().report?.samples == [Sample { size: 1, steps: 6 }].list()
+  expect "{report}".lines() == [
+    "unlucky: the bound breaks at size 1: the count is 11, and the limit is 10",
+    "steady: the bound holds at size 1",
+  ]
 }
