@@ -75,54 +75,118 @@ test "each failure has a message" {
     == "the run of sorted at size 3 counted -1 steps, which is below zero"
 }
 
-// The ticket's rules, read plainly. `alone` has the samples that each input would get by itself,
-// and the result has the position and size of each run.
-fn model_runs(alone: [List<Sample>], budget: Int, bound: Bound?) -> List<(Int, Int)> {
-  var runs = List<(Int, Int)>(), done = List.filled(alone.size, 0), total = 0
-  while total < budget {
+// The rules, read plainly. `alone` has the samples that each input would get by itself with no
+// limit, and `cost` gives the count of an input's first, second or later run at a size. The result
+// has the input's position, the size and the count of each run.
+fn model_runs(
+  alone: [List<Sample>],
+  plan: Plan,
+  bound: Bound?,
+  cost: fn(Int, Int, Int) -> Int,
+) -> List<(Int, Int, Int)> {
+  var runs = List<(Int, Int, Int)>(), done = List.filled(alone.size, 0)
+  var spent = List.filled(alone.size, 0)
+  loop {
     unfinished = List.filled_by(alone.size, i => i).filter(i => done[i] < alone[i].size)
-    next = unfinished.min_by(i => {
-      if bound is none { alone[i][..done[i]].sum(run => run.steps) } else { alone[i][done[i]].size }
-    }) else break
+    next = unfinished.min_by(i => if bound is none { spent[i] } else { alone[i][done[i]].size })
+      else return runs
 
-    sample = alone[next][done[next]]
-    runs.push((next, sample.size))
+    size = alone[next][done[next]].size
+    for repeat in 0..plan.runs_per_size {
+      steps = cost(next, size, repeat)
+      runs.push((next, size, steps))
+      spent[next] += steps
+      if spent.sum() >= plan.budget { return runs }
+      if bound is some(given) and steps > given.constant { return runs }
+    }
+
     done[next] += 1
-    total += sample.steps
-    if bound is some(given) and sample.steps > given.constant { break }
   }
-
-  runs
 }
+
+fn model_mean(counts: [Int]) -> Int { counts.sum().ceil_div(counts.size) }
 
 // The counts come from a short list, so they tie, soar and are often 0.
-fn listed_cost(costs: [u8], n: Int) -> Int {
-  if costs.is_empty() { 0 } else { costs[n % costs.size] }
+fn listed_cost(costs: [u8], n: Int, repeat: Int) -> Int {
+  if costs.is_empty() { 0 } else { costs[(n + repeat) % costs.size] }
 }
 
-test "the runs agree with a plain model" (
+type Repeats = Int where 1 <= it <= 4
+
+test "the runs and the samples agree with a plain model" (
   costs: List<List<u8>>,
   first: u8,
   span: u8,
   budget: u16,
+  runs_per_size: Repeats,
   limit: u8?,
   spacing: Spacing,
 ) {
   if costs.is_empty() { return }
-  plan = Plan { first_size: first, max_size: Int(first) + span, budget: Int(budget) + 1 }
-  bound = limit.map(constant => Bound { constant })
-  unlimited = Plan { ..plan, budget: Int.max_value() }
-  alone = costs.map(own => measure(unlimited, spacing, n => listed_cost(own, n)).samples)
+  plan = Plan {
+    first_size: first,
+    max_size: Int(first) + span,
+    budget: Int(budget) + 1,
+    runs_per_size,
+  }
 
-  var runs = List<(Int, Int)>()
+  bound = limit.map(constant => Bound { constant })
+
+  // An input gets the sizes that one run at each would, if that counted the mean.
+  unlimited = Plan { ..plan, budget: Int.max_value(), runs_per_size: 1 }
+  alone = costs.map(own => {
+    measure(
+      unlimited,
+      spacing,
+      n => model_mean(List.filled_by(runs_per_size, repeat => listed_cost(own, n, repeat))),
+    ).samples
+  })
+
+  var runs = List<(Int, Int, Int)>(), made = List.filled(costs.size, 0)
   inputs = List.filled_by(costs.size, i => Input { name: "{i}", value: i })
   measured = measure_inputs(inputs, plan, spacing, (i, n) => {
-    runs.push((i, n))
-    listed_cost(costs[i], n)
+    steps = listed_cost(costs[i], n, made[i] % runs_per_size)
+    runs.push((i, n, steps))
+    made[i] += 1
+    steps
   }, bound)
 
-  expect runs == model_runs(alone, plan.budget, bound)
+  expect runs == model_runs(alone, plan, bound, (i, n, repeat) => listed_cost(costs[i], n, repeat))
   for i, own in measured {
-    expect own.samples == alone[i][..runs.count(run => run.0 == i)]
+    own_runs = runs.filter(run => run.0 == i)
+    expect own.samples == own_runs.chunks_by(run => run.1).map(at_size => {
+      Sample { size: at_size[0].1, steps: model_mean(at_size.map(run => run.2)) }
+    })
   }
+}
+
+test "one input gets the same runs as its function alone, though its counts vary at a size" (
+  costs: List<u8>,
+  first: u8,
+  span: u8,
+  budget: u16,
+  runs_per_size: Repeats,
+  limit: u8?,
+  spacing: Spacing,
+) {
+  plan = Plan {
+    first_size: first,
+    max_size: Int(first) + span,
+    budget: Int(budget) + 1,
+    runs_per_size,
+  }
+
+  bound = limit.map(constant => Bound { constant })
+  var sizes = List<Int>(), sizes_alone = List<Int>()
+  measured = measure_inputs(named(["only"]), plan, spacing, (_, n) => {
+    sizes.push(n)
+    listed_cost(costs, n, sizes.size)
+  }, bound)
+
+  alone = measure(plan, spacing, n => {
+    sizes_alone.push(n)
+    listed_cost(costs, n, sizes_alone.size)
+  }, bound)
+
+  expect sizes == sizes_alone and measured == [alone]
 }
