@@ -8,7 +8,7 @@ import big { Integer }
 part parts/sampling, parts/bounds, parts/amortized
 part parts/curves, parts/offsets, parts/polynomials, parts/verdicts, parts/checking
 part parts/inputs, parts/worst
-part proofs/interpolation, proofs/turns
+part proofs/interpolation, proofs/means, proofs/turns
 
 must only panic explicitly
 

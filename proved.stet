@@ -15,7 +15,7 @@ pub port UserCode {
 
 pub fn check_any_code(claimed: Growth, plan: Plan) -> GrowthReport {
   claim before UserCode.run(size) { may_run(size, plan) }
-  claim if succeeds { records_every_run(result.samples) }
+  claim if succeeds { records_every_run(growth.runs_made()) }
   claim terminates
 
   // It only fails if the user's code does, or counts below zero, and the failure says which.
@@ -33,7 +33,7 @@ pub fn check_any_code(claimed: Growth, plan: Plan) -> GrowthReport {
 
 pub fn check_bound_of_any_code(bound: Bound, plan: Plan, spacing: Spacing) -> BoundReport {
   claim before UserCode.run(size) { may_run(size, plan) }
-  claim if succeeds { records_every_run(result.samples) }
+  claim if succeeds { records_every_run(growth.runs_made()) }
   claim terminates
 
   // It only fails if the user's code does, or counts below zero, and the failure says which.
@@ -56,19 +56,22 @@ pub fn check_bound_of_any_code(bound: Bound, plan: Plan, spacing: Spacing) -> Bo
   growth.check_bound(bound, size => UserCode.run(size), plan, spacing)
 }
 
-// The size is within the plan and larger than any so far, there's budget left, and all is well.
+// The size is within the plan and no smaller than any so far, there's budget left, and all is well.
+// The line about `run_once` lets the proof use what `measure` knows of that function's calls.
 spec fn may_run(size: Int, plan: Plan) -> Bool {
   plan.first_size <= size <= plan.max_size
-    and (every UserCode.run(earlier) returned _ { earlier < size })
+    and (every UserCode.run(earlier) returned _ { growth.run_once(earlier) returned _ })
+    and (every UserCode.run(earlier) returned _ { earlier <= size })
+    and (every UserCode.run(earlier) returned _ { earlier < size or plan.runs_per_size > 1 })
     and UserCode.run.calls.sum(call => call.result else 0) < plan.budget
     and not has_gone_wrong()
 }
 
-// The samples are the runs, in order, each with the size that it was given and the count that it
-// returned.
-spec fn records_every_run(samples: [Sample]) -> Bool {
-  UserCode.run.calls.size == samples.size and every i, call in UserCode.run.calls {
-    call.args.size == samples[i].size and call.result == samples[i].steps
+// The runs that the checks' claims are about are those of the user's code, in order, each with the
+// size that it was given and the count that it returned.
+spec fn records_every_run(runs: [Sample]) -> Bool {
+  UserCode.run.calls.size == runs.size and every i, call in UserCode.run.calls {
+    call.args.size == runs[i].size and call.result == runs[i].steps
   }
 }
 
@@ -162,13 +165,15 @@ spec fn has_an_input_gone_wrong() -> Bool {
   InputCode.run failed _ or any InputCode.run(_, _) returned steps { steps < 0 }
 }
 
-// The claims on the checks say that each input's samples are what `run_input` returned for it. This
-// says that those are the sizes and counts of the user's code on that input's value, with none
-// lost.
+// The claims on the checks say that each input's runs are what `run_input` returned for it. This
+// says that those are the sizes and counts of the user's code on that input's value, in order, with
+// none lost.
 spec fn are_runs_calls(inputs: [Input<Int>]) -> Bool {
-  InputCode.run.calls.size == growth.run_input.calls.size
-    and not any growth.run_input(_, index) returned sample {
-      index >= inputs.size
-        or not InputCode.run(inputs[index].value, sample.size) returned sample.steps
-    }
+  InputCode.run.calls.size == growth.run_input.calls.size and every i, call in InputCode.run.calls {
+    growth.run_input.calls[i].result is some((index, made))
+      and index < inputs.size
+      and call.args.input == inputs[index].value
+      and call.args.size == made.size
+      and call.result == made.steps
+  }
 }

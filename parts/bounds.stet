@@ -90,29 +90,30 @@ pub fn check_bound<E>(
   plan: Plan = Plan {},
   spacing: Spacing = :growing,
 ) -> BoundReport fails E | NegativeCount {
-  claim if succeeds { follows_plan(result.samples, plan) }
+  claim if succeeds { follows_plan(runs_made(), plan) }
   claim if succeeds {
-    is_start_alone(result.samples, plan, spacing, bound)
-      and is_end_alone(result.samples, plan, bound)
+    is_start_alone(runs_made(), plan, spacing, bound) and is_end_alone(runs_made(), plan, bound)
   }
 
+  claim if succeeds { are_samples_of(result.samples, runs_made(), plan, spacing) }
   claim if succeeds {
-    identical(result, bound_report(bound, result.samples, result.samples.last()))
+    identical(result, bound_report(bound, result.samples, runs_made().last()))
   }
 
-  claim if succeeds { run_once.calls.size == result.samples.size }
   claim fails == (run_once failed _)
-  claim if succeeds and result.violation is none { uses_up_plan(result.samples, plan) }
+  claim if succeeds and result.violation is none { uses_up_plan(runs_made(), plan) }
+
+  // Each run is judged, so a mean never hides one that's over the bound.
   claim if succeeds {
-    result.holds() == every sample in result.samples { bound.allows(sample) }
+    result.holds() == every made in runs_made() { bound.allows(made) }
   }
 
   claim if succeeds and result.violation is some(found) {
-    result.samples.last() is some(last)
+    runs_made().last() is some(last)
       and found.size == last.size
       and found.steps == last.steps
       and is_quotient(found.limit.value(), bound.exact_sum(last.size), bound.divisor)
-      and every i in 0..result.samples.size - 1 { bound.allows(result.samples[i]) }
+      and every i in 0..runs_made().size - 1 { bound.allows(runs_made()[i]) }
   }
 
   claim if succeeds and spacing is :every_size {
@@ -120,6 +121,8 @@ pub fn check_bound<E>(
   }
 
   measured = measure(plan, spacing, run, bound)
+  proof samples_are_means(runs_made(), plan, spacing, bound)
+  proof only_last_is_over(runs_made(), plan, spacing, bound)
   bound_report(bound, measured.samples, measured.last_run)
 }
 

@@ -39,15 +39,14 @@ pub GrowthReport is Shown {
 pub fn check<E>(claimed: Growth, run: fn(Int) -> Int fails E, plan: Plan = Plan {}) -> GrowthReport
     fails E | NegativeCount {
   claim if succeeds {
-    follows_plan(result.samples, plan) and uses_up_plan(result.samples, plan)
+    follows_plan(runs_made(), plan) and uses_up_plan(runs_made(), plan)
   }
 
   claim if succeeds {
-    is_start_alone(result.samples, plan, :growing, none)
-      and is_end_alone(result.samples, plan, none)
+    is_start_alone(runs_made(), plan, :growing, none) and is_end_alone(runs_made(), plan, none)
   }
 
-  claim if succeeds { run_once.calls.size == result.samples.size }
+  claim if succeeds { are_samples_of(result.samples, runs_made(), plan, :growing) }
   claim fails == (run_once failed _)
 
   // The verdict is on the user's claim and all of the samples, so the claims on `judge` cover it.
@@ -83,6 +82,7 @@ pub fn check<E>(claimed: Growth, run: fn(Int) -> Int fails E, plan: Plan = Plan 
   }
 
   samples = measure(plan, :growing, run).samples
+  proof samples_are_means(runs_made(), plan, :growing, none)
   prove sizes_rise(large_samples(samples)) by {
     still_rise_from(max(samples[samples.size - 1].size.isqrt(), 2), samples)
   }

@@ -44,11 +44,13 @@ fn measure_inputs<T, E>(
 ) -> List<Measured> fails E | NoInputs | RepeatedName | NegativeInputCount {
   claim if succeeds { result.size == inputs.size and inputs.size >= 1 }
   claim if succeeds {
-    every own in result { is_start_alone(own.samples, plan, spacing, bound) }
+    every own in runs_by_input(inputs.size) { is_start_alone(own, plan, spacing, bound) }
   }
 
-  claim if succeeds { is_end_together(samples_of(result), plan, bound) }
-  claim if succeeds { are_own_runs(samples_of(result)) }
+  claim if succeeds { is_end_together(runs_by_input(inputs.size), plan, bound) }
+  claim if succeeds {
+    are_measured(result, runs_by_input(inputs.size), plan, spacing)
+  }
 
   if inputs.is_empty() { fail NoInputs {} }
   if repeated_name(inputs) is some(name) { fail RepeatedName { name } }
@@ -59,41 +61,48 @@ fn measure_inputs<T, E>(
   spec listed = first_turns
   var waiting = Heap.of(first_turns, (a, b) => a.is_before(b, bound))
   var measured = List.filled(inputs.size, Measured {}), budget_left: Int = plan.budget
-  proof all_wait_at_first(listed, waiting.items(), samples_of(measured), plan, spacing)
+  spec var runs = range_list(0, inputs.size).map(_ => List<Sample>())
+  proof all_wait_at_first(listed, waiting.items(), runs, plan, spacing)
   loop {
-    decreases samples_of(measured).sum(samples => sizes_left(samples, plan))
+    decreases runs.sum(own => most_runs(plan) - own.size)
 
-    invariant measured.size == inputs.size and 0 < budget_left <= plan.budget
-    invariant budget_left == plan.budget - samples_of(measured).sum(samples => total_steps(samples))
-    invariant are_own_runs(samples_of(measured))
-    invariant are_waiting(waiting.items(), samples_of(measured), plan, spacing, none)
+    invariant measured.size == inputs.size
+      and runs.size == inputs.size
+      and 0 < budget_left <= plan.budget
+    invariant budget_left == plan.budget - runs.sum(own => total_steps(own))
+    invariant every i, own in runs { own == runs_of_input(i) }
+    invariant are_measured(measured, runs, plan, spacing)
+    invariant are_waiting(waiting.items(), runs, plan, spacing, none)
     invariant every queued in waiting.items() {
       plan.first_size <= queued.cursor.size <= plan.max_size
     }
 
-    invariant every samples in samples_of(measured) {
-      is_start_alone(samples, plan, spacing, bound)
-        and not ends_over(samples, bound)
-        and sizes_left(samples, plan) >= 0
-        and 0 <= total_steps(samples) <= plan.budget - budget_left
+    invariant every own in runs {
+      is_start_alone(own, plan, spacing, bound)
+        and not ends_over(own, bound)
+        and own.size <= most_runs(plan)
+        and 0 <= total_steps(own) <= plan.budget - budget_left
     }
 
     // The lemmas in proofs/turns.stet follow the queue through each pop, run and push.
     spec turns = waiting.items()
-    spec before = samples_of(measured)
+    spec before = runs
+    prove runs == runs_by_input(inputs.size)
     turn = waiting.pop((a, b) => a.is_before(b, bound)) else return measured
     spec others = waiting.items()
-    proof one_starts_running(turn, others, turns, before, plan, spacing)
-
-    prove sizes_left(measured[turn.index].samples, plan) > plan.max_size - turn.cursor.size by {
-      next_size_is_larger(measured[turn.index].samples, plan, spacing, bound)
-    }
+    proof one_starts_running(turn, others, turns, runs, plan, spacing)
+    proof a_run_is_left(runs[turn.index], plan, spacing, bound)
 
     if turn.index >= inputs.size { panic("every turn is an input's") }
-    sample = run_input(inputs, turn.index, turn.cursor.size, run)
+    (_, sample) = run_input(inputs, turn.index, turn.cursor.size, run)
     measured[turn.index].add(turn.cursor, sample.steps)
-    proof others_still_wait(turn.index, others, before, samples_of(measured), plan, spacing)
-    prove is_start_alone(measured[turn.index].samples, plan, spacing, bound)
+    proof last_run_finishes(runs[turn.index], sample, plan, spacing, bound)
+    spec runs[turn.index].push(sample)
+    proof others_still_wait(turn.index, others, before, runs, plan, spacing)
+    prove is_start_alone(runs[turn.index], plan, spacing, bound)
+    prove every i, own in runs { own == runs_of_input(i) }
+    prove runs == runs_by_input(inputs.size)
+    prove are_measured(measured, runs, plan, spacing)
     if sample.steps >= budget_left { return measured }
     if bound is some(given) and given.violation(sample) is not none { return measured }
 
@@ -103,7 +112,7 @@ fn measure_inputs<T, E>(
       spent = turn.spent.checked_add(sample.steps) else panic("it's less than the budget")
       next = Turn { index: turn.index, spent, cursor }
       waiting.push(next, (a, b) => a.is_before(b, bound))
-      proof it_waits_again(next, others, waiting.items(), samples_of(measured), plan, spacing)
+      proof it_waits_again(next, others, waiting.items(), runs, plan, spacing)
     }
   }
 }
@@ -138,19 +147,21 @@ fn Turn.is_before(self, other: Turn, bound: Bound?) -> Bool {
   }
 }
 
-// Claims tell whose run a call of this was by its index.
+// Claims tell whose run a call of this was by the index in its result.
 fn run_input<T, E>(
   inputs: [Input<T>],
   index: Count,
   size: Count,
   run: fn(T, Int) -> Int fails E,
-) -> Sample fails E | NegativeInputCount {
+) -> (Count, Sample) fails E | NegativeInputCount {
   require index < inputs.size
+
+  claim if succeeds { result.0 == index and result.1.size == size }
 
   input = inputs[index]
   steps = run(input.value, size)
   if steps < 0 { fail NegativeInputCount { name: input.name, size, steps } }
-  Sample { size, steps }
+  (index, Sample { size, steps })
 }
 
 pub spec fn has_distinct_names<T>(inputs: [Input<T>]) -> Bool {
@@ -165,27 +176,32 @@ pub spec fn is_repeated<T>(name: Str, inputs: [Input<T>]) -> Bool {
   }
 }
 
-spec fn samples_of(measured: [Measured]) -> List<List<Sample>> { measured.map(own => own.samples) }
+// The size and the count of each run of the input at this index so far, in order.
+spec fn runs_of_input(index: Int) -> List<Sample> {
+  run_input.calls
+    .filter(call => call.result is some((whose, _)) and whose == index)
+    .map(call => if call.result is some((_, made)) { made } else { Sample { size: 0, steps: 0 } })
+}
+
+spec fn runs_by_input(count: Int) -> List<List<Sample>> {
+  range_list(0, count).map(index => runs_of_input(index))
+}
 
 // The budget is spent, an input has violated the bound, or every input is finished.
-spec fn is_end_together(measured: [List<Sample>], plan: Plan, bound: Bound?) -> Bool {
-  measured.sum(samples => total_steps(samples)) >= plan.budget
-    or (any samples in measured { ends_over(samples, bound) })
-    or every samples in measured { is_finished(samples, plan) }
+spec fn is_end_together(runs: [List<Sample>], plan: Plan, bound: Bound?) -> Bool {
+  runs.sum(own => total_steps(own)) >= plan.budget
+    or (any own in runs { ends_over(own, bound) })
+    or every own in runs { is_finished(own, plan) }
 }
 
-spec fn is_finished(samples: [Sample], plan: Plan) -> Bool {
-  samples.last() is some(last) and last.size == plan.max_size
-}
-
-// Every run is among its own input's samples, and each input has no others.
-spec fn are_own_runs(measured: [List<Sample>]) -> Bool {
-  (every run_input(_, index) returned sample {
-    index < measured.size and measured[index].has(sample)
-  })
-    and every i, samples in measured {
-      every sample in samples {
-        any run_input(_, index) returned own { index == i and own == sample }
-      }
-    }
+// Each input has the samples and the last run of its own runs.
+spec fn are_measured(
+  measured: [Measured],
+  runs: [List<Sample>],
+  plan: Plan,
+  spacing: Spacing,
+) -> Bool {
+  measured.size == runs.size and every i, own in runs {
+    measured[i].samples == samples_after(own, plan, spacing) and measured[i].last_run == own.last()
+  }
 }

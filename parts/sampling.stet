@@ -42,57 +42,50 @@ fn measure<E>(
   run: fn(Int) -> Int fails E,
   bound: Bound? = none,
 ) -> Measured fails E | NegativeCount {
-  claim if succeeds { follows_plan(result.samples, plan) }
+  claim if succeeds { follows_plan(runs_made(), plan) }
   claim if succeeds {
-    every i in 0..result.samples.size - 1 { not is_over(result.samples[i], bound) }
-  }
-
-  claim if succeeds {
-    is_over(result.samples[result.samples.size - 1], bound) or uses_up_plan(result.samples, plan)
-  }
-
-  claim if succeeds and spacing is :every_size {
-    every i, sample in result.samples { sample.size == plan.first_size + i }
-  }
-
-  claim if succeeds {
-    is_start_alone(result.samples, plan, spacing, bound)
-      and is_end_alone(result.samples, plan, bound)
+    is_start_alone(runs_made(), plan, spacing, bound) and is_end_alone(runs_made(), plan, bound)
   }
 
   // Every run is in the result, and only a run can make it fail.
-  claim if succeeds { run_once.calls.size == result.samples.size }
+  claim if succeeds {
+    result.samples == samples_after(runs_made(), plan, spacing)
+      and result.last_run == runs_made().last()
+  }
+
   claim fails == (run_once failed _)
 
   var measured = Measured {}, cursor = first_cursor(plan), budget_left: Int = plan.budget
+  spec var runs = List<Sample>()
   loop {
-    spec samples = measured.samples
+    decreases (plan.max_size - cursor.size, plan.runs_per_size - cursor.runs)
 
-    decreases plan.max_size - cursor.size
+    invariant runs == runs_made()
+    invariant plan.first_size <= cursor.size <= plan.max_size and cursor.runs < plan.runs_per_size
 
-    // The first sample is at the first size, and what's left of the budget is never nothing.
-    invariant plan.first_size == if samples.is_empty() { cursor.size } else { samples[0].size }
-    invariant budget_left == plan.budget - total_steps(samples) and budget_left > 0
+    // The first run is at the first size, and what's left of the budget is never nothing.
+    invariant plan.first_size == if runs.is_empty() { cursor.size } else { runs[0].size }
+    invariant budget_left == plan.budget - total_steps(runs) and budget_left > 0
+    invariant runs.is_empty() or follows_plan(runs, plan)
 
     // No stride, past or to come, is over a quarter of the size that it's from.
     invariant cursor.stride <= longest_stride(cursor.size)
-    invariant if samples.last() is some(last) {
-      cursor.size - last.size <= longest_stride(last.size)
+    invariant if runs.last() is some(last) {
+      0 <= cursor.size - last.size <= longest_stride(last.size)
     }
 
-    // So each new sample keeps the growth gradual.
-    invariant grows_gradually(samples)
+    // The next size is at least all that have been run, as proved.stet claims.
+    invariant every run_once(size) returned _ { size <= cursor.size }
+    invariant every run_once(size) returned _ { size < cursor.size or plan.runs_per_size > 1 }
 
-    // The next size is above all that have been run, as proved.stet claims.
-    invariant every sample in samples { sample.size < cursor.size }
-    invariant every run_once(size) returned _ { size < cursor.size }
-
-    invariant is_start_alone(samples, plan, spacing, bound)
-      and not is_end_alone(samples, plan, bound)
-    invariant cursor == cursor_after(samples, plan, spacing)
+    invariant is_start_alone(runs, plan, spacing, bound) and not is_end_alone(runs, plan, bound)
+    invariant cursor == cursor_after(runs, plan, spacing)
+    invariant measured.samples == samples_after(runs, plan, spacing)
 
     sample = run_once(cursor.size, run)
     measured.add(cursor, sample.steps)
+    proof last_run_finishes(runs, sample, plan, spacing, bound)
+    spec runs = runs + [sample]
     if sample.steps >= budget_left or cursor.is_last(plan) { return measured }
     if bound is some(given) and given.violation(sample) is not none { return measured }
 
@@ -117,6 +110,8 @@ fn Cursor.is_last(self, plan: Plan) -> Bool {
 
 // The mean of this size's runs, rounded up, once one more has counted `steps`.
 fn Cursor.mean_with(self, steps: Count) -> Count {
+  claim is_mean(result, @total + steps, @runs + 1)
+
   Int((@total + steps + @runs) / (i128(@runs) + 1))
 }
 
@@ -167,43 +162,50 @@ fn describe_sizes(samples: [Sample]) -> Text {
   }
 }
 
-// The sizes rise from the plan's first, by one or by up to a quarter. They stay within the plan,
-// and were each tried with budget to spare.
-pub spec fn follows_plan(samples: [Sample], plan: Plan) -> Bool {
-  samples.size >= 1
-    and samples[0].size == plan.first_size
-    and (every sample in samples { plan.first_size <= sample.size <= plan.max_size })
-    and (every i in 1..samples.size { samples[i - 1].size < samples[i].size })
-    and grows_gradually(samples)
-    and every i in 0..samples.size { total_steps(samples[..i]) < plan.budget }
+// The size and the count of each run of one function so far, in order.
+pub spec fn runs_made() -> List<Sample> {
+  run_once.calls.map(call => call.result else Sample { size: 0, steps: 0 })
 }
 
-spec fn grows_gradually(samples: [Sample]) -> Bool {
-  every i in 1..samples.size {
-    samples[i].size - samples[i - 1].size <= longest_stride(samples[i - 1].size)
+// The sizes start at the plan's first, never fall, and rise by one or by up to a quarter. They stay
+// within the plan, and each run was made with budget to spare.
+pub spec fn follows_plan(runs: [Sample], plan: Plan) -> Bool {
+  runs.size >= 1
+    and runs[0].size == plan.first_size
+    and (every run in runs { plan.first_size <= run.size <= plan.max_size })
+    and grows_gradually(runs)
+    and every i in 0..runs.size { total_steps(runs[..i]) < plan.budget }
+}
+
+spec fn grows_gradually(runs: [Sample]) -> Bool {
+  every i in 1..runs.size {
+    0 <= runs[i].size - runs[i - 1].size <= longest_stride(runs[i - 1].size)
   }
 }
 
 spec fn longest_stride(size: Int) -> Int { max(size / 4, 1) }
 
 // The plan allows no further run.
-pub spec fn uses_up_plan(samples: [Sample], plan: Plan) -> Bool {
-  total_steps(samples) >= plan.budget
-    or (samples.last() is some(last) and last.size == plan.max_size)
+pub spec fn uses_up_plan(runs: [Sample], plan: Plan) -> Bool {
+  total_steps(runs) >= plan.budget or is_finished(runs, plan)
+}
+
+spec fn is_finished(runs: [Sample], plan: Plan) -> Bool {
+  runs_at(plan.max_size, runs) >= plan.runs_per_size
 }
 
 // A check of one function that gave these counts would begin with just these runs.
-pub spec fn is_start_alone(samples: [Sample], plan: Plan, spacing: Spacing, bound: Bound?) -> Bool {
-  last = samples.last() else return true
-  earlier = samples[..samples.size - 1]
+pub spec fn is_start_alone(runs: [Sample], plan: Plan, spacing: Spacing, bound: Bound?) -> Bool {
+  last = runs.last() else return true
+  earlier = runs[..runs.size - 1]
   is_start_alone(earlier, plan, spacing, bound)
     and not is_end_alone(earlier, plan, bound)
     and last.size == cursor_after(earlier, plan, spacing).size
 }
 
 // A check of one function would make no run after these.
-pub spec fn is_end_alone(samples: [Sample], plan: Plan, bound: Bound?) -> Bool {
-  uses_up_plan(samples, plan) or ends_over(samples, bound)
+pub spec fn is_end_alone(runs: [Sample], plan: Plan, bound: Bound?) -> Bool {
+  uses_up_plan(runs, plan) or ends_over(runs, bound)
 }
 
 // Two checks that each made just those runs, and got the same counts, ran the same sizes. So the
@@ -228,29 +230,69 @@ pub proof fn same_counts_same_runs(
   }
 }
 
-// So an input's sizes rise, as the claims on `judge` need them to.
-pub proof fn sizes_rise_alone(samples: [Sample], plan: Plan, spacing: Spacing, bound: Bound?) {
-  require is_start_alone(samples, plan, spacing, bound)
+spec fn cursor_after(runs: [Sample], plan: Plan, spacing: Spacing) -> Cursor {
+  last = runs.last() else return first_cursor(plan)
+  cursor_after(runs[..runs.size - 1], plan, spacing).after(last.steps, plan, spacing)
+}
 
-  claim sizes_rise(samples)
-  claim if samples.last() is some(last) { last.size <= plan.max_size }
+// The samples that a check has after these runs.
+spec fn samples_after(runs: [Sample], plan: Plan, spacing: Spacing) -> List<Sample> {
+  claim result.is_empty() == runs.is_empty()
 
-  if samples.size > 0 {
-    sizes_rise_alone(samples[..samples.size - 1], plan, spacing, bound)
+  last = runs.last() else return []
+  cursor = cursor_after(runs[..runs.size - 1], plan, spacing)
+  before = samples_after(runs[..runs.size - 1], plan, spacing)
+  kept = if cursor.runs > 0 and before.size > 0 { before[..before.size - 1] } else { before }
+  kept + [Sample { size: cursor.size, steps: cursor.mean_with(last.steps) }]
+}
+
+spec fn runs_at(size: Int, runs: [Sample]) -> Int { runs.count(run => run.size == size) }
+
+spec fn total_at(size: Int, runs: [Sample]) -> Int {
+  runs.sum(run => if run.size == size { run.steps } else { 0 })
+}
+
+// Whether `mean` is the mean of `count` numbers with this total, rounded up.
+spec fn is_mean(mean: Int, total: Int, count: Int) -> Bool {
+  count >= 1 and (mean - 1) * count < total <= mean * count
+}
+
+spec fn ends_over(runs: [Sample], bound: Bound?) -> Bool {
+  runs.last() is some(last) and bound is some(given) and not given.allows(last)
+}
+
+pub spec fn total_steps(runs: [Sample]) -> Int { runs.sum(run => run.steps) }
+
+// Each size that was run has one sample, in rising order, and no other size has any. Its count is
+// the mean of the runs at that size, rounded up.
+pub spec fn are_means(samples: [Sample], runs: [Sample]) -> Bool {
+  sizes_rise(samples)
+    and (every run in runs {
+      any sample in samples { sample.size == run.size }
+    })
+    and every sample in samples {
+      is_mean(sample.steps, total_at(sample.size, runs), runs_at(sample.size, runs))
+    }
+}
+
+// Each size had the plan's number of runs, though the last may have had fewer.
+pub spec fn have_their_runs(samples: [Sample], runs: [Sample], plan: Plan) -> Bool {
+  every i, sample in samples {
+    runs_at(sample.size, runs) <= plan.runs_per_size
+      and (i == samples.size - 1 or runs_at(sample.size, runs) == plan.runs_per_size)
   }
 }
 
-spec fn cursor_after(samples: [Sample], plan: Plan, spacing: Spacing) -> Cursor {
-  last = samples.last() else return first_cursor(plan)
-  cursor_after(samples[..samples.size - 1], plan, spacing).after(last.steps, plan, spacing)
+// All that a report's samples owe to the runs behind them.
+pub spec fn are_samples_of(
+  samples: [Sample],
+  runs: [Sample],
+  plan: Plan,
+  spacing: Spacing,
+) -> Bool {
+  samples == samples_after(runs, plan, spacing)
+    and are_means(samples, runs)
+    and have_their_runs(samples, runs, plan)
+    and (plan.runs_per_size > 1 or samples == runs)
+    and (spacing is :growing or every i, sample in samples { sample.size == plan.first_size + i })
 }
-
-spec fn ends_over(samples: [Sample], bound: Bound?) -> Bool {
-  samples.last() is some(last) and is_over(last, bound)
-}
-
-spec fn is_over(sample: Sample, bound: Bound?) -> Bool {
-  bound is some(given) and not given.allows(sample)
-}
-
-pub spec fn total_steps(samples: [Sample]) -> Int { samples.sum(sample => sample.steps) }

@@ -39,19 +39,21 @@ pub fn check_inputs<T, E>(
   run: fn(T, Int) -> Int fails E,
   plan: Plan = Plan {},
 ) -> InputsReport<GrowthReport> fails E | NoInputs | RepeatedName | NegativeInputCount {
-  // Each input gets the sizes that it would get alone, and the check never gives up early.
+  // Each input gets the runs that it would get alone, and the check never gives up early.
   claim if succeeds {
-    every samples in result.measured() { is_start_alone(samples, plan, :growing, none) }
+    every own in runs_by_input(inputs.size) { is_start_alone(own, plan, :growing, none) }
   }
 
-  claim if succeeds { is_end_together(result.measured(), plan, none) }
+  claim if succeeds { is_end_together(runs_by_input(inputs.size), plan, none) }
   claim if succeeds and inputs.size == 1 {
-    result.inputs.size == 1 and is_end_alone(result.measured()[0], plan, none)
+    result.inputs.size == 1 and is_end_alone(runs_of_input(0), plan, none)
   }
 
-  // Each input's report is the usual one on its own samples, and all of them have to pass.
+  // Each input's report is the usual one on its own runs, and all of them have to pass.
   claim if succeeds {
-    result.has_names_of(inputs) and are_own_runs(result.measured())
+    result.has_names_of(inputs) and every i, input in result.inputs {
+      are_samples_of(input.samples(), runs_of_input(i), plan, :growing)
+    }
   }
 
   claim if succeeds {
@@ -79,6 +81,12 @@ pub fn check_inputs<T, E>(
   }
 
   measured = measure_inputs(inputs, plan, :growing, run)
+  prove every own in runs_by_input(inputs.size) {
+    are_samples_of(samples_after(own, plan, :growing), own, plan, :growing)
+  } by {
+    samples_are_means(own, plan, :growing, none)
+  }
+
   report_each(inputs, measured, own => growth_report(claimed, own.samples))
 }
 
@@ -91,33 +99,35 @@ pub fn check_bound_on_inputs<T, E>(
   plan: Plan = Plan {},
   spacing: Spacing = :growing,
 ) -> InputsReport<BoundReport> fails E | NoInputs | RepeatedName | NegativeInputCount {
-  // Each input gets the sizes that it would get alone, and the check never gives up early.
+  // Each input gets the runs that it would get alone, and the check never gives up early.
   claim if succeeds {
-    every samples in result.measured() { is_start_alone(samples, plan, spacing, bound) }
+    every own in runs_by_input(inputs.size) { is_start_alone(own, plan, spacing, bound) }
   }
 
-  claim if succeeds { is_end_together(result.measured(), plan, bound) }
+  claim if succeeds { is_end_together(runs_by_input(inputs.size), plan, bound) }
   claim if succeeds and inputs.size == 1 {
-    result.inputs.size == 1 and is_end_alone(result.measured()[0], plan, bound)
+    result.inputs.size == 1 and is_end_alone(runs_of_input(0), plan, bound)
   }
 
-  // Each input's report is the usual one on its own samples, and all of them have to pass.
+  // Each input's report is the usual one on its own runs, and all of them have to pass.
   claim if succeeds {
-    result.has_names_of(inputs) and are_own_runs(result.measured())
+    result.has_names_of(inputs) and every i, input in result.inputs {
+      are_samples_of(input.samples(), runs_of_input(i), plan, spacing)
+    }
   }
 
   claim if succeeds {
-    every input in result.inputs {
+    every i, input in result.inputs {
       if input.report is some(report) {
         report.samples.size >= 1
-          and identical(report, bound_report(bound, report.samples, report.samples.last()))
+          and identical(report, bound_report(bound, report.samples, runs_of_input(i).last()))
       }
     }
   }
 
   claim if succeeds {
-    result.holds() == every input in result.inputs {
-      input.report is some(report) and every sample in report.samples { bound.allows(sample) }
+    result.holds() == every own in runs_by_input(inputs.size) {
+      own.size >= 1 and every made in own { bound.allows(made) }
     }
   }
 
@@ -130,10 +140,12 @@ pub fn check_bound_on_inputs<T, E>(
   }
 
   measured = measure_inputs(inputs, plan, spacing, run, bound)
-  prove every samples in samples_of(measured) {
-    every i in 0..samples.size - 1 { bound.allows(samples[i]) }
+  prove every own in runs_by_input(inputs.size) {
+    are_samples_of(samples_after(own, plan, spacing), own, plan, spacing)
+      and every i in 0..own.size - 1 { bound.allows(own[i]) }
   } by {
-    only_last_is_over(samples, plan, spacing, bound)
+    samples_are_means(own, plan, spacing, bound)
+    only_last_is_over(own, plan, spacing, bound)
   }
 
   report_each(inputs, measured, own => bound_report(bound, own.samples, own.last_run))
@@ -171,11 +183,11 @@ table rank(standing: Standing) -> (Int, Int) {
 // The report on one function, for a growth claim or a bound.
 trait Report: Owned + Shown {
   standing(self) -> Standing uses nothing
-  spec runs(self) -> [Sample]
+  spec measured(self) -> [Sample]
 }
 
 pub GrowthReport is Report {
-  spec fn runs(self) -> [Sample] { @samples }
+  spec fn measured(self) -> [Sample] { @samples }
 
   fn standing(self) -> Standing {
     match @verdict {
@@ -191,7 +203,7 @@ pub GrowthReport is Report {
 }
 
 pub BoundReport is Report {
-  spec fn runs(self) -> [Sample] { @samples }
+  spec fn measured(self) -> [Sample] { @samples }
 
   fn standing(self) -> Standing {
     if @violation is some(found) { :breaks_at(found.size) } else { :holds(none) }
@@ -225,9 +237,8 @@ fn steps_at(size: Count, samples: [Sample]) -> Count? {
   samples.last_where(sample => sample.size == size)?.steps
 }
 
-// Each input's samples.
-spec fn InputsReport.measured(self) -> List<List<Sample>> {
-  @inputs.map(input => if input.report is some(report) { report.runs() } else { [] })
+spec fn InputReport.samples(self) -> [Sample] {
+  if @report is some(report) { report.measured() } else { [] }
 }
 
 spec fn InputsReport.has_names_of<R: Report, T>(self, inputs: [Input<T>]) -> Bool {
