@@ -283,6 +283,14 @@ pub spec fn have_their_runs(samples: [Sample], runs: [Sample], plan: Plan) -> Bo
   }
 }
 
+// Each size is the one that a single run at each would go to, if it counted what the samples do.
+pub spec fn are_spaced_by_samples(samples: [Sample], plan: Plan, spacing: Spacing) -> Bool {
+  last = samples.last() else return true
+  earlier = samples[..samples.size - 1]
+  are_spaced_by_samples(earlier, plan, spacing)
+    and last.size == cursor_after(earlier, Plan { ..plan, runs_per_size: 1 }, spacing).size
+}
+
 // All that a report's samples owe to the runs behind them.
 pub spec fn are_samples_of(
   samples: [Sample],
@@ -293,6 +301,7 @@ pub spec fn are_samples_of(
   samples == samples_after(runs, plan, spacing)
     and are_means(samples, runs)
     and have_their_runs(samples, runs, plan)
+    and are_spaced_by_samples(samples, plan, spacing)
     and (plan.runs_per_size > 1 or samples == runs)
     and (spacing is :growing or every i, sample in samples { sample.size == plan.first_size + i })
 }

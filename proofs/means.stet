@@ -54,11 +54,30 @@ proof fn last_sample_is_latest(runs: [Sample], plan: Plan, spacing: Spacing, bou
   }
 }
 
+// Apart from its count of runs, the cursor depends only on the samples of the sizes that are done.
+proof fn cursor_follows_samples(runs: [Sample], plan: Plan, spacing: Spacing) {
+  spec cursor = cursor_after(runs, plan, spacing)
+  spec samples = samples_after(runs, plan, spacing)
+  spec done = if cursor.runs > 0 and samples.size > 0 {
+    samples[..samples.size - 1]
+  } else {
+    samples
+  }
+
+  claim cursor_after(done, Plan { ..plan, runs_per_size: 1 }, spacing)
+    == Cursor { ..cursor, runs: 0, total: 0 }
+  claim are_spaced_by_samples(done, plan, spacing)
+  claim are_spaced_by_samples(samples, plan, spacing)
+
+  if runs.size > 0 { cursor_follows_samples(runs[..runs.size - 1], plan, spacing) }
+}
+
 proof fn samples_are_means(runs: [Sample], plan: Plan, spacing: Spacing, bound: Bound?) {
   require is_start_alone(runs, plan, spacing, bound)
 
   claim are_samples_of(samples_after(runs, plan, spacing), runs, plan, spacing)
 
+  cursor_follows_samples(runs, plan, spacing)
   if runs.size > 0 {
     earlier = runs[..runs.size - 1]
     samples_are_means(earlier, plan, spacing, bound)
