@@ -8,6 +8,17 @@ fn main() {
   bound = growth.check_bound(Bound { linear: 1 }, n => n + n / size, every_size, :every_size)
   if bound.violation?.size != size or bound.samples.size != size { panic("{bound}") }
 
+  // Only the very last run is over the bound, and it lifts its size's mean by a rounded-up step.
+  var runs = 0
+  repeated = Plan { max_size: 2, budget: Int.max_value(), runs_per_size: size }
+  unlucky = growth.check_bound(Bound { constant: 1 << 40 }, _ => {
+    runs += 1
+    (1 << 40) + runs / (2 * size)
+  }, repeated)
+
+  if runs != 2 * size or unlucky.holds() { panic("{unlucky}") }
+  if unlucky.samples.map(sample => sample.steps) != [1 << 40, (1 << 40) + 1] { panic("{unlucky}") }
+
   // Each operation saves a step, and the last spends one more than they all saved.
   operations = List.filled_by(size, i => {
     Sample { size: i, steps: if i < size - 1 { 1 } else { size + 2 } }
