@@ -1,6 +1,7 @@
 #!/bin/sh
 # Adds the package to a new project, as a user would, and runs the README's examples there.
 # An importer doesn't prove our claims, so it can refuse code that passes in this folder.
+# It takes over a minute, so the gate leaves it out. Run it from the top folder before you finish.
 set -eu
 
 package=$PWD
