@@ -3,7 +3,7 @@
 ## 2027-01-07, at fd0427c
 
 I tried these through callers that aren't committed:
-- 53 counts with a known growth rate, under all eight claims and nine plans. Then counts that rise in steps or leap once, comparing the eight claims' verdicts on the same counts.
+- 51 counts with a known growth rate, under all eight claims and nine plans. Then counts that rise in steps or leap once, comparing the eight claims' verdicts on the same counts.
 - 18 kinds of random count, with 1 to 1,000 runs at each size, on 200 seeds each.
 - 20,000 random checks of several inputs, with erratic counts and sizes up to 2^63 - 1. None panicked, and every turn went where NOTES.md says.
 - Odd names, 100,000 inputs, three inputs at every size up to 2^20, and the largest amortized numbers.
