@@ -1,13 +1,12 @@
 # Notes
 
 ## Open questions
-- With several runs at each size, is a bound judged on each run, or on their mean? I judge each run, since a mean could hide a step too many (rules 1 and 2). The check ends at that run (rule 10).
-- If the budget runs out partway through a size, are its other runs still made? I leave them out (rules 10 and 11). The size keeps its sample, which is the mean of fewer runs, and is judged like the rest.
+None.
 
 ## Rules that must always hold
 1. An explicit bound is judged exactly. One step too many in any run is a violation, and a count that meets the bound isn't, however large the numbers are.
 2. The violation that I'm shown is the first one that was measured.
-3. My code is never run at another size once the budget is spent, or at a size outside my plan. Nor does a check give up while it has budget and sizes left, unless it has found a violation of my bound.
+3. My code is never run once the budget is spent, even partway through a size, or at a size outside my plan. Nor does a check give up while it has budget and sizes left, unless it has found a violation of my bound.
 4. An amortized check shows me the first operation that the credit can't pay for. Later savings never excuse it, and a sequence that's always paid for passes.
 5. When two curves fit about equally well, I'm told that it's inconclusive, and which two they are.
 6. A growth claim never passes when the counts fit a steeper curve best, or when too little was measured to tell.
