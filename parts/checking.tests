@@ -277,3 +277,32 @@ test "one step off a polynomial, the usual rules decide from that size on" {
   report = check(:cubic, n => scale * triples(n) + if n == size { slip } else { 0 }, plan)
   expect report.verdict == :exceeded(none) and report.breaks_at == size
 }
+
+test "an array that doubles isn't ruled out as linear for starting with room to spare" {
+  (room, max_size) = each((4_096, 1 << 20), (64, 1_000), (1_024, 100_000))
+  expect check(:linear, n => pushes(n, room), Plan { max_size }).breaks_at is none
+}
+
+// The cost of n pushes onto an array that gets the same amount of room each time that it's full.
+fn creeping_pushes(n: Int, room: Int) -> Int {
+  copies = (n - 1) / room
+  n + room * copies * (copies + 1) / 2
+}
+
+test "an array that grows by a fixed amount is ruled out as linear, and so is a logarithm" {
+  expect check(:linear, n => creeping_pushes(n, 4_096)).breaks_at is not none
+  expect check(:linear, n => n * n.bit_width()).breaks_at == 19
+}
+
+fn windows(n: Int, width: Int) -> Int { max(n - width + 1, 0) }
+
+test "a sliding window is linear, even if it only fits at some of the compared sizes" {
+  (width, max_size) = each((100, 1_000), (500, 10_000))
+  plan = Plan { max_size }
+  for claimed in [Growth.linear, :linearithmic] {
+    expect check(claimed, n => windows(n, width), plan).verdict == :holds(:linear)
+    expect check(claimed, n => windows(n, width).pow(2), plan).breaks_at is not none
+  }
+
+  expect check(:square_root, n => windows(n, width), plan).breaks_at is not none
+}
