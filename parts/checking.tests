@@ -306,3 +306,33 @@ test "a sliding window is linear, even if it only fits at some of the compared s
 
   expect check(:square_root, n => windows(n, width), plan).breaks_at is not none
 }
+
+type Room = Int where 16 <= it <= 10_000
+type Reach = Int where 16 <= it <= 100
+
+// The plan goes on for at least sixteen times as far as the size at which the work starts.
+test "no linear code is ruled out because some of its work starts late" (
+  room: Room,
+  reach: Reach,
+  setup: u16,
+  steps_each: u8,
+) {
+  plan = Plan { max_size: room * reach, budget: Int.max_value() }
+  for growth_percent in [125, 150, 200, 300, 400] {
+    report = check(:linear, n => setup + steps_each * n + pushes(n, room, growth_percent), plan)
+    expect report.breaks_at is none
+  }
+
+  expect check(:linear, n => windows(n, room), plan).holds()
+  expect check(:linear, n => setup + steps_each * n + room * windows(n, room), plan).holds()
+}
+
+test "no quadratic code escapes because its work starts late" (
+  room: Room,
+  reach: Reach,
+  setup: u8,
+) {
+  plan = Plan { max_size: room * reach, budget: Int.max_value() }
+  expect check(:linear, n => setup + creeping_pushes(n, room), plan).breaks_at is not none
+  expect check(:linear, n => setup + windows(n, room).pow(2), plan).breaks_at is not none
+}
