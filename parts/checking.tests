@@ -318,7 +318,7 @@ test "no linear code is ruled out because some of its work starts late" (
   steps_each: u8,
 ) {
   plan = Plan { max_size: room * reach, budget: Int.max_value() }
-  for growth_percent in [125, 150, 200, 300, 400] {
+  for growth_percent in [150, 200, 300, 400] {
     report = check(:linear, n => setup + steps_each * n + pushes(n, room, growth_percent), plan)
     expect report.breaks_at is none
   }

@@ -15,8 +15,8 @@ pub type Verdict =
 // How the counts move against the claimed curve, once noise has been allowed for.
 type Pace = keeps_within | unclear | pulls_away
 
-// Judges a claim by samples whose sizes rise.
-fn judge(claimed: Growth, samples: [Sample]) -> Verdict {
+// Judges a claim by all of the compared sizes, or by those from the last cliff on.
+fn judge_overall(claimed: Growth, samples: [Sample]) -> Verdict {
   spec settled = points_from_last_cliff(claimed, samples)
 
   claim (result is :too_few_sizes) == not can_fit(plot(samples))
@@ -58,6 +58,20 @@ fn judge(claimed: Growth, samples: [Sample]) -> Verdict {
   if can_fit(points) { judge_points(claimed, points) } else { :exceeded(none) }
 }
 
+// The verdict when the counts neither pass the claim nor rule it out.
+fn undecided(claimed: Growth) -> Verdict {
+  claim is_undecided(result, claimed)
+
+  next = Growth.all.get(Int(claimed) + 1) else panic("nothing outgrows the steepest claim")
+  :inconclusive(claimed, next)
+}
+
+spec fn is_undecided(verdict: Verdict, claimed: Growth) -> Bool {
+  verdict is :inconclusive(flatter, steeper)
+    and flatter == claimed
+    and Int(steeper) == Int(claimed) + 1
+}
+
 spec fn covers_exactly(claimed: Growth, samples: [Sample]) -> Bool {
   samples.size <= 1 << 48
     and large_samples(samples).size >= 4
@@ -82,9 +96,7 @@ fn judge_points(claimed: Growth, points: [Point]) -> Verdict {
   claim if is_in_doubt
       and scored is :holds(named)
       and not (named == claimed and is_steady_between_jumps(claimed, points)) {
-    result is :inconclusive(flatter, steeper)
-      and flatter == claimed
-      and Int(steeper) == Int(claimed) + 1
+    is_undecided(result, claimed)
   } else {
     result == scored
   }
@@ -97,8 +109,7 @@ fn judge_points(claimed: Growth, points: [Point]) -> Verdict {
   by_counts = compare_curves(claimed, points)
   :holds(closest) = by_counts else return by_counts
   if closest == claimed and is_steady_between_jumps(claimed, points) { return by_counts }
-  next = Growth.all.get(Int(claimed) + 1) else panic("the steepest claim is never ruled out")
-  :inconclusive(claimed, next)
+  undecided(claimed)
 }
 
 spec fn is_ruled_out_doubtfully(claimed: Growth, points: [Point]) -> Bool {
