@@ -336,3 +336,32 @@ test "no quadratic code escapes because its work starts late" (
   expect check(:linear, n => setup + creeping_pushes(n, room), plan).breaks_at is not none
   expect check(:linear, n => setup + windows(n, room).pow(2), plan).breaks_at is not none
 }
+
+// The side of a table that's rounded up to a power of ten.
+fn side(n: Int) -> Int {
+  var length = 1
+  while length < n { length *= 10 }
+  length
+}
+
+test "work that rises in leaps doesn't pass for the level stretch after the last" {
+  for claimed in [Growth.constant, :logarithmic, :square_root] {
+    expect not check(claimed, n => side(n).pow(2)).holds()
+  }
+
+  expect check(:quadratic, n => side(n).pow(2)).breaks_at is none
+  expect not check(:constant, side, Plan { max_size: 10_000 }).holds()
+
+  // The first leap has been caught up with by the time of the second, but it was still a leap.
+  expect not check(:linear, n => side(n).pow(2), Plan { max_size: 411 }).holds()
+}
+
+test "leaps that all come before the compared sizes aren't held against a claim" {
+  extra = each(0, 1)
+  expect check(:linear, n => n % 2 * extra + n * if n <= 4 { 1 } else if n <= 32 { 6 } else { 40 })
+    .holds()
+}
+
+test "skipping the work at size 1 isn't a leap" {
+  expect check(:linear, n => if n < 2 { 0 } else if n <= 1_000 { 50 * n } else { 999 * n }).holds()
+}
