@@ -365,3 +365,25 @@ test "leaps that all come before the compared sizes aren't held against a claim"
 test "skipping the work at size 1 isn't a leap" {
   expect check(:linear, n => if n < 2 { 0 } else if n <= 1_000 { 50 * n } else { 999 * n }).holds()
 }
+
+type LeapFactor = Int where 6 <= it <= 1_000
+type EarlyTurn = Int where 2 <= it <= 5_000
+
+// The last turn is always among the compared sizes, and the first may or may not be.
+test "no counts that leap twice pass the claim that they leap past" (
+  first_turn: EarlyTurn,
+  gap: u16,
+  factors: [LeapFactor; 2],
+) {
+  last_turn = max(2 * first_turn, 400) + gap
+  plan = Plan { max_size: 100_000, budget: Int.max_value() }
+  for (claimed, power) in [(Growth.constant, 0), (:linear, 1), (:quadratic, 2)] {
+    report = check(claimed, n => {
+      first = if n > first_turn { factors[0] } else { 1 }
+      second = if n > last_turn { factors[1] } else { 1 }
+      n.pow(power) * first * second
+    }, plan)
+
+    expect not report.holds()
+  }
+}
