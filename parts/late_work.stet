@@ -49,9 +49,13 @@ fn late_start(samples: [Sample]) -> Count? {
   counted = samples.filter(sample => sample.size >= 2)
   [first, second, ..] = counted else return none
   start = try counted.first_where(sample => not bend(first, second, sample).is_zero())
-  early = counted.filter(sample => sample.size < start.size).map(sample => to_point(sample))
+  early = counted.filter(sample => sample.size < start.size)
 
-  is_line = can_fit(early) or (first.steps == 0 and second.steps == 0)
+  // A steep line that starts from almost nothing is a leap, and the late work may be a second.
+  if not leaps(:linear, early).is_empty() { return none }
+  is_line =
+    can_fit(early.map(sample => to_point(sample))) or (first.steps == 0 and second.steps == 0)
+
   if is_line and bend(first, second, start).sign() > 0 { start.size } else { none }
 }
 

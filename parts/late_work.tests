@@ -31,3 +31,7 @@ test "a late start doesn't excuse erratic counts" {
   report = check(:linear, n => if n <= 10 { 100 } else if n <= 100 { 10_000 } else { 1_000_000 })
   expect report.breaks_at is not none
 }
+
+test "a late start doesn't excuse a second leap" {
+  expect not check(:linear, n => if n <= 500 { 100 * max(n - 2, 0) } else { 1_000 * n }).holds()
+}

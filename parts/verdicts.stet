@@ -32,9 +32,15 @@ fn judge_overall(claimed: Growth, samples: [Sample]) -> Verdict {
     }
   }
 
-  // On any other counts, the claims on `judge_points` cover the verdict.
+  // On any other counts, the claims on `judge_points` cover the verdict, unless they leap again.
   claim if can_fit(plot(samples)) and not covers_exactly(claimed, samples) {
-    result == if can_fit(settled) { judge_points(claimed, settled) } else { :exceeded(none) }
+    if not can_fit(settled) {
+      result == :exceeded(none)
+    } else if judge_points(claimed, settled) is :holds(_) and leaps_again(claimed, samples) {
+      is_undecided(result, claimed)
+    } else {
+      result == judge_points(claimed, settled)
+    }
   }
 
   claim if claimed is :exponential { result is not :exceeded(_) }
@@ -55,7 +61,9 @@ fn judge_overall(claimed: Growth, samples: [Sample]) -> Verdict {
   // An exponential claim has no cliff, so it keeps every point. The proof is slow without this
   // step.
   prove if claimed is :exponential { identical(points, plotted) }
-  if can_fit(points) { judge_points(claimed, points) } else { :exceeded(none) }
+  if not can_fit(points) { return :exceeded(none) }
+  verdict = judge_points(claimed, points)
+  if verdict is :holds(_) and leaps_again(claimed, samples) { undecided(claimed) } else { verdict }
 }
 
 // The verdict when the counts neither pass the claim nor rule it out.
@@ -181,29 +189,6 @@ spec fn is_closest(growth: Growth, points: [Point]) -> Bool {
     fit(growth, points).drift.abs() <= fit(other, points).drift.abs()
   }
 }
-
-// A cliff is a size at which the counts' ratio to the claimed curve leaps to over five times its
-// highest so far, and stays there. That's how a fast path looks when it stops applying.
-fn last_cliff(claimed: Growth, samples: [Sample]) -> Count? {
-  points = large_samples(samples).map(sample => to_point(sample))
-  if claimed is :exponential or points.size < 2 { return none }
-
-  ratios = log_ratios(claimed, points)
-  var cliff: Count? = none, highest = ratios[0]
-  for i in 1..points.size {
-    // Counts that were climbing already have to leap further, or a steep curve would be all cliffs.
-    threshold = highest + cliff_factor.ln() + (highest - ratios[0])
-    if ratios[i..].all(ratio => ratio > threshold + rounding_error) { cliff = points[i].size }
-    highest = max(highest, ratios[i])
-  }
-
-  cliff
-}
-
-const cliff_factor = 5.0
-
-// This is more than the logarithms can be off by, so a leap of exactly that factor isn't a cliff.
-const rounding_error = 1e-12
 
 // The closest curve isn't enough to go on. The counts may lie between the claim and the next curve,
 // as n^2 log n does, or a small quadratic term may only show at the largest sizes. So this also

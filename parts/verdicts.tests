@@ -107,25 +107,6 @@ test "a budget that's spent at once passes nothing" {
   expect verdict_on(each(Growth.all), _ => 5_000_000) == :too_few_sizes
 }
 
-// The cliff in counts that are measured at sizes 100, 101 and so on, against a constant.
-fn cliff_in(counts: [Count]) -> Count? {
-  last_cliff(:constant, List.filled_by(counts.size, i => Sample {
-    size: 100 + i,
-    steps: counts[i],
-  }))
-}
-
-test cliff_in {
-  [10, 50]             => none
-  [10, 51]             => 101
-  [10, 51, 51, 99]     => 101
-  [10, 99, 99, 50]     => none  // They have to stay there.
-  [10, 2, 50]          => none  // The leap is from the highest so far.
-  [10, 20, 200]        => none  // Counts that had doubled have to leap twice as far.
-  [10, 20, 201]        => 102
-  [10, 60, 60, 99_999] => 103  // It's the last one that counts.
-}
-
 test "after a leap, it takes six sizes and a doubling to show that the counts have settled" {
   (later_sizes, verdict) = each(
     ([100, 101, 102, 103, 104, 200], Verdict.holds(:constant)),

@@ -1,0 +1,61 @@
+// Finds where the counts leap far past what a claim predicts.
+
+part of growth
+
+// A cliff is a size at which the counts' ratio to the claimed curve leaps to over five times its
+// highest so far, and stays there. That's how a fast path looks when it stops applying.
+fn last_cliff(claimed: Growth, samples: [Sample]) -> Count? {
+  points = large_samples(samples).map(sample => to_point(sample))
+  if claimed is :exponential or points.size < 2 { return none }
+
+  ratios = log_ratios(claimed, points)
+  var cliff: Count? = none, highest = ratios[0]
+  for i in 1..points.size {
+    // Counts that were climbing already have to leap further, or a steep curve would be all cliffs.
+    threshold = highest + cliff_factor.ln() + (highest - ratios[0])
+    if ratios[i..].all(ratio => ratio > threshold + rounding_error) { cliff = points[i].size }
+    highest = max(highest, ratios[i])
+  }
+
+  cliff
+}
+
+const cliff_factor = 5.0
+
+// This is more than the logarithms can be off by, so a leap of exactly that factor isn't a cliff.
+const rounding_error = 1e-12
+
+// Whether a leap among the compared sizes follows an earlier one. One leap may be the end of a fast
+// path, but work that keeps leaping is growing. Sizes 0 and 1 are left out, since code often has
+// nothing to do at those.
+fn leaps_again(claimed: Growth, samples: [Sample]) -> Bool {
+  claim if claimed is :exponential { not result }
+
+  late = leaps(claimed, large_samples(samples))
+  last = late.last() else return false
+  late.size > 1
+    or leaps(claimed, samples.filter(sample => sample.size >= 2)).any(size => size < last)
+}
+
+// The sizes at which the count leaps to over five times what the claim predicts, and never falls
+// back. Every cliff is one, but so is a second leap of the same height, or one that the claimed
+// curve catches up with.
+fn leaps(claimed: Growth, samples: [Sample]) -> List<Count> {
+  claim if claimed is :exponential { result.is_empty() }
+
+  points = samples.map(sample => to_point(sample))
+  if claimed is :exponential or points.size < 2 { return [] }
+
+  ratios = log_ratios(claimed, points)
+  var sizes = List<Count>(), highest = ratios[0]
+  for i in 1..points.size {
+    predicted = points[i].log_steps - ratios[i] + highest
+    if points[i..].all(point => point.log_steps > predicted + cliff_factor.ln() + rounding_error) {
+      sizes.push(points[i].size)
+    }
+
+    highest = max(highest, ratios[i])
+  }
+
+  sizes
+}
