@@ -387,3 +387,42 @@ test "no counts that leap twice pass the claim that they leap past" (
     expect not report.holds()
   }
 }
+
+fn compound(n: Int) -> Int {
+  var steps = 10_000
+  for _ in 0..n { steps += steps / 4 }
+  steps
+}
+
+expect compound(30) == 8_077_258
+
+// The calls of a function that calls itself at two smaller sizes.
+fn branching_calls(n: Int, near: Int, far: Int) -> Int {
+  var calls = List.filled(far, 1)
+  for size in far..=n { calls.push(1 + calls[size - near] + calls[size - far]) }
+  calls[n]
+}
+
+test "an exponential isn't cubic, even with a small base or on a small plan" {
+  (claimed, verdict) =
+    each((Growth.cubic, Verdict.exceeded(:exponential)), (:exponential, :holds(:exponential)))
+
+  expect check(claimed, compound).verdict == verdict
+  expect check(claimed, n => 1 << n, Plan { first_size: 2, max_size: 8 }).verdict == verdict
+  expect check(claimed, n => branching_calls(n, 1, 2), Plan { max_size: 10 }).verdict == verdict
+  expect check(claimed, n => branching_calls(n, 2, 3), Plan { max_size: 24 }).verdict == verdict
+}
+
+fn orderings(n: Int) -> Int {
+  if n <= 1 { 1 } else { n * orderings(n - 1) }
+}
+
+test "a factorial is ruled out as cubic, and passes as exponential, on the largest budget" {
+  plan = Plan { max_size: 20, budget: Int.max_value() }
+  expect check(:cubic, orderings, plan).breaks_at is not none
+  expect check(:exponential, orderings, plan).holds()
+}
+
+test "a cubic with a lower term isn't taken for an exponential" {
+  expect check(:cubic, n => n.pow(3) + n * n.bit_width()).verdict == :holds(:cubic)
+}
