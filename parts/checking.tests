@@ -426,3 +426,26 @@ test "a factorial is ruled out as cubic, and passes as exponential, on the large
 test "a cubic with a lower term isn't taken for an exponential" {
   expect check(:cubic, n => n.pow(3) + n * n.bit_width()).verdict == :holds(:cubic)
 }
+
+type BasePercent = Int where 101 <= it <= 400
+type Scale = Int where 10_000 <= it <= 1_000_000
+type Doublings = Int where 3 <= it <= 20
+
+// The plan goes on until the exponential term has grown eightfold or more.
+test "no exponential passes as anything else, whatever its base" (
+  percent: BasePercent,
+  scale: Scale,
+  setup: u16,
+  doublings: Doublings,
+) {
+  base = F64(percent) / 100.0
+  reach = (F64(doublings) / base.log2()).ceil().to_int() else panic("it's small")
+  plan = Plan { max_size: max(reach, 8), budget: Int.max_value() }
+  for claimed in Growth.all {
+    report = check(claimed, n => {
+      setup + ((F64(scale) * base.pow(F64(n))).to_int() else panic("the plan keeps it small"))
+    }, plan)
+
+    expect report.holds() == (claimed is :exponential)
+  }
+}
