@@ -43,6 +43,8 @@ None.
 - A late start only affects claims of O(n) or looser that don't otherwise pass, and only if the sizes from there on are enough to compare. If their counts are exactly a polynomial that the claim covers, it passes. Otherwise a claim that's ruled out stays so only if those sizes rule it out too, from the last leap on, and they are erratic or their gain from half of each size is beyond the noise. If not, it's inconclusive, and names the claim and the next curve.
 - `breaks_at` is the smallest size at which the check could have ended, there or at any later size, and still ruled the claim out. After a gradual bend, that's about two or three times the size at which the bend began.
 - `:exponential` has any base, and also covers whatever is steeper, so that claim is never exceeded. An explicit bound has no exponential term.
+- Compared counts that never fall are exponential, whatever the scores, in two cases. One is that they rise over tenfold for each doubling from half the largest size on, and their logarithm is over twice as far from a straight line in log n as from one in n. The other is that every polynomial up to a cubic is over twice as far from them as a + b c^n, in shares of each count, where c comes from the first, middle and last counts. They then keep that claim, and exceed every other.
+- When it's only scored, the exponential takes its base from the first half of the compared samples, and rises at least as much as a cubic there.
 - When curves are scored, a count or a rise of 0 is taken as 1.
 - A bound may be below zero at some size, and then even a count of 0 violates it.
 - An amortized check saves up fractions of a step, and a sequence with no operations passes.

@@ -92,8 +92,23 @@ spec fn points_from_last_cliff(claimed: Growth, samples: [Sample]) -> [Point] {
   plot(samples).filter(point => point.size >= cliff)
 }
 
-// Compares the curves on how far the counts rise, if that's clearer, or else on the counts.
+// Counts that follow an exponential keep that claim alone. Any others go by the curves' scores.
 fn judge_points(claimed: Growth, points: [Point]) -> Verdict {
+  require can_fit(points)
+
+  claim if is_exponential(points) {
+    (result is :holds(_)) == (claimed is :exponential)
+      and rules_out(result, claimed) == (claimed is not :exponential)
+  } else {
+    result == judge_by_scores(claimed, points)
+  }
+
+  if not is_exponential(points) { return judge_by_scores(claimed, points) }
+  if claimed is :exponential { :holds(:exponential) } else { :exceeded(:exponential) }
+}
+
+// Compares the curves on how far the counts rise, if that's clearer, or else on the counts.
+fn judge_by_scores(claimed: Growth, points: [Point]) -> Verdict {
   require can_fit(points)
 
   spec is_in_doubt = is_ruled_out_doubtfully(claimed, points)

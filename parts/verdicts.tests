@@ -160,12 +160,14 @@ test "the gain that's allowed is the same wherever the plan starts" {
   expect judge(claimed, samples) == verdict
 }
 
-test "a factorial is taken for an exponential, until it's too far from any curve" {
+test "a factorial is taken for an exponential, however far it goes" {
   expect verdict_on(:exponential, factorial) == :holds(:exponential)
   expect verdict_on(:cubic, factorial) == :exceeded(:exponential)
 
   samples = List.filled_by(20, n => Sample { size: n + 1, steps: factorial(n + 1) })
-  expect judge(each(Growth.all), samples) == :inconclusive(:cubic, :exponential)
+  claimed = each(Growth.all)
+  expect judge(claimed, samples)
+    == if claimed is :exponential { :holds(:exponential) } else { :exceeded(:exponential) }
 }
 
 fn factorial(n: Int) -> Int {
