@@ -34,7 +34,7 @@ None.
 - A claim is broken by counts that steadily gain on it by over half a factor of log n, even if no steeper curve is closer. So n^2 log n isn't quadratic.
 - If the last few sizes disagree with the rest about a claim, the verdict is inconclusive, and names a curve on each side of it. Those are the sizes from a quarter of the largest on, and at least six.
 - If the counts leap to over five times what the claim predicts and stay there, only the sizes from the last such leap on are compared. If those are too few to compare, the claim is exceeded, with no curve named. The prediction is from the highest that they've been against the claimed curve, and counts that had already gained on it by some factor have to leap that much further.
-- If a leap among the compared sizes follows an earlier one, a pass becomes inconclusive, and names the claim and the next curve. Here a leap is any count over five times the prediction, if no later count falls back to that level. The earlier one may be between any two samples from size 2 on.
+- If a leap among the compared sizes follows an earlier one, a pass becomes inconclusive, and names the claim and the next curve. Here a leap is any count over five times the prediction, if no later count falls back to that level. The earlier one may be between any two samples from size 2 on. A leap from a count of 0 and one at the very next sample are a single leap.
 - The last few sizes also count as pulling away from a claim if the last count is over five times what it predicts from every compared size up to half the largest.
 - If the plan starts at size 4 or below, the first count is taken as setup cost, and left out of the others when they're clearly above it. That's when they're all over one and a half times it, or are all above it and never fall. Each curve is then measured from that first size too.
 - If all the compared counts are above the first of them, the curves are also scored on how far the counts rise from it, which no constant affects. Those scores are used if their misfit is under half the usual one, and under 25% if they show a steeper curve, or 1% if they don't. The misfit is how far off the closest curve is, plus the noise, as a share of the counts' slope on a log-log plot.

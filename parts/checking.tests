@@ -449,3 +449,10 @@ test "no exponential passes as anything else, whatever its base" (
     expect report.holds() == (claimed is :exponential)
   }
 }
+
+test "work that starts just before a sample leaps once, though it takes two strides" {
+  plan = Plan { first_size: 6, max_size: 64 }
+  report = check(:square_root, n => max((100_000_000 * n).isqrt() - 28_278, 0), plan)
+  expect report.samples[..4].map(sample => sample.steps) == [0, 0, 6, 3_344]
+  expect report.verdict == :holds(:square_root)
+}

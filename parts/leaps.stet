@@ -51,6 +51,11 @@ fn leaps(claimed: Growth, samples: [Sample]) -> List<Count> {
   for i in 1..points.size {
     predicted = points[i].log_steps - ratios[i] + highest
     if points[i..].all(point => point.log_steps > predicted + cliff_factor.ln() + rounding_error) {
+      // The first count after nothing may catch just the start of the work, so this is one leap.
+      if i >= 2 and points[i - 2].steps == 0 and sizes.last() == points[i - 1].size {
+        _ = sizes.pop()
+      }
+
       sizes.push(points[i].size)
     }
 

@@ -25,4 +25,7 @@ test leaps_twice {
   [10, 50, 50, 999]  => false
   [10, 99, 10, 9999] => false  // A spike isn't a leap.
   [0, 6, 6, 31]      => true   // A count of 0 is taken as 1.
+  [0, 6, 999, 999]   => false  // A leap from nothing may take two strides.
+  [1, 6, 999, 999]   => true
+  [0, 6, 99, 999]    => true
 }
