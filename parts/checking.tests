@@ -456,3 +456,43 @@ test "work that starts just before a sample leaps once, though it takes two stri
   expect report.samples[..4].map(sample => sample.steps) == [0, 0, 6, 3_344]
   expect report.verdict == :holds(:square_root)
 }
+
+// Checks code whose first run at each size costs more than its others, as with a cold cache.
+fn check_cold(
+  claimed: Growth,
+  plan: Plan,
+  cold: fn(Int) -> Int,
+  warm: fn(Int) -> Int,
+) -> (GrowthReport, List<Sample>) {
+  var runs = List<Sample>()
+  report = check(claimed, n => {
+    steps = if runs.last()?.size == n { warm(n) } else { cold(n) }
+    runs.push(Sample { size: n, steps })
+    steps
+  }, plan)
+
+  (report, runs)
+}
+
+const ten_runs = Plan { runs_per_size: 10 }
+
+test "one cold run at the last size doesn't rule out a true claim" {
+  (report, runs) = check_cold(:linear, ten_runs, n => 91 * n, n => n)
+  expect runs.size == 461 and report.samples.size == 47
+  expect report.samples.last() == Sample { size: 22_425, steps: 2_040_675 }
+  expect report.verdict == :inconclusive(:linear, :linearithmic) and report.breaks_at is none
+
+  ample = Plan { ..ten_runs, max_size: 22_425, budget: 100_000_000 }
+  expect check_cold(:linear, ample, n => 91 * n, n => n).0.holds()
+}
+
+test "one run rules a claim out if its missing runs couldn't have saved it" {
+  (report, runs) = check_cold(:linear, ten_runs, n => if n <= 10_000 { n } else { n * n }, n => n)
+  expect runs.count(run => run.size == 11_486) == 1 and report.breaks_at == 11_486
+}
+
+test "a size that lacks some runs changes nothing if it agrees with the rest" {
+  (report, runs) = check_cold(:linear, ten_runs, n => n * n, n => n * n)
+  expect runs.count(run => run.size == 639) == 7 and report.breaks_at == 7
+  expect check(:quadratic, n => n * n, ten_runs).holds()
+}

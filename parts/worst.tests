@@ -266,3 +266,21 @@ test "an input's one unlucky run violates a bound, and nothing more is run" {
     "steady: the bound holds at size 1",
   ]
 }
+
+test "an input's one cold run doesn't rule out a true claim" {
+  inputs = [Input { name: "warm", value: 1 }, Input { name: "cold", value: 91 }]
+  var latest = (0, 0)
+  report = check_inputs(
+    :linear,
+    inputs,
+    (cold, n) => {
+      is_first = replace(edit latest, (cold, n)) != (cold, n)
+      if is_first { cold * n } else { n }
+    },
+    Plan { runs_per_size: 10, max_size: 100_000, budget: 15_500_000 },
+  )
+
+  expect report.inputs[0].report?.holds() == true and report.worst().name == "cold"
+  expect report.worst().report?.samples.last() == Sample { size: 22_425, steps: 2_040_675 }
+  expect report.worst().report?.verdict == Verdict.inconclusive(:linear, :linearithmic)
+}
