@@ -81,6 +81,11 @@ pub fn check<E>(claimed: Growth, run: fn(Int) -> Int fails E, plan: Plan = Plan 
     is_breaking_size(size, claimed, result.samples)
   }
 
+  // Runs that the budget left out are never what rules a claim out.
+  claim if succeeds and result.breaks_at is not none {
+    is_ruled_out_anyway(claimed, result.samples, runs_made(), plan)
+  }
+
   samples = measure(plan, :growing, run).samples
   proof samples_are_means(runs_made(), plan, :growing, none)
   prove sizes_rise(large_samples(samples)) by {
@@ -141,4 +146,19 @@ spec fn is_breaking_size(size: Int, claimed: Growth, samples: [Sample]) -> Bool 
 
 spec fn is_ruled_out_by(samples: [Sample], claimed: Growth) -> Bool {
   samples.size <= 1 << 48 and rules_out(judge(claimed, samples), claimed)
+}
+
+// The other sizes rule the claim out, or the last would if any runs that it lacks had cost nothing.
+spec fn is_ruled_out_anyway(
+  claimed: Growth,
+  samples: [Sample],
+  runs: [Sample],
+  plan: Plan,
+) -> Bool {
+  last = samples.last() else return false
+  others = samples[..samples.size - 1]
+  is_ruled_out_by(others, claimed) or any steps: Count {
+    is_mean(steps, total_at(last.size, runs), plan.runs_per_size)
+      and is_ruled_out_by(others + [Sample { size: last.size, steps }], claimed)
+  }
 }

@@ -496,3 +496,26 @@ test "a size that lacks some runs changes nothing if it agrees with the rest" {
   expect runs.count(run => run.size == 639) == 7 and report.breaks_at == 7
   expect check(:quadratic, n => n * n, ten_runs).holds()
 }
+
+type SomeRuns = Int where 2 <= it <= 20
+
+test "a size that lacks runs only rules a claim out if no counts for them could save it" (
+  runs_per_size: SomeRuns,
+  coldness: u8,
+  turn: u16,
+  thousands: u16,
+) {
+  plan = Plan { runs_per_size, budget: 1_000 * (Int(thousands) + 1) }
+  (report, runs) =
+    check_cold(:linear, plan, n => n * (1 + if n <= turn { Int(coldness) } else { n }), n => n)
+
+  [.., last] = report.samples else panic("there's always a run")
+  others = report.samples[..report.samples.size - 1]
+  total = runs.filter(run => run.size == last.size).sum(run => run.steps)
+  cheapest = others + [Sample { size: last.size, steps: total.ceil_div(runs_per_size) }]
+
+  is_out = rules_out(judge(:linear, report.samples), :linear)
+  is_out_anyway =
+    rules_out(judge(:linear, others), :linear) or rules_out(judge(:linear, cheapest), :linear)
+  expect (report.breaks_at is not none) == (is_out and is_out_anyway)
+}

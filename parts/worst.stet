@@ -70,6 +70,15 @@ pub fn check_inputs<T, E>(
     }
   }
 
+  // Runs that the budget left out are never what rules a claim out.
+  claim if succeeds {
+    every i, input in result.inputs {
+      if input.report is some(report) and report.breaks_at is not none {
+        is_ruled_out_anyway(claimed, report.samples, runs_of_input(i), plan)
+      }
+    }
+  }
+
   // The worst input never hides another's failure, or a smaller breaking size.
   claim if succeeds and result.worst().report is some(worst) and worst.holds() { result.holds() }
   claim if succeeds {
