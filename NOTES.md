@@ -17,10 +17,12 @@ None.
 11. With just one input, I get the same runs and the same verdict as from a check of one function.
 12. A sample's count is exactly the mean of the runs made for it, rounded up, however large their counts are.
 13. With one run at each size, which is the default, each sample is that run, and repeating has no effect on the runs or the reports.
+14. A size that lacks some of its runs never rules a claim out if the other sizes don't, unless it still would had the missing runs cost nothing.
 
 ## Other rules
 - The budget is in counted steps, over every run, and the last run may overspend it.
 - The runs at a size come one after another. The next size is picked from the samples, and a growth claim is judged on them.
+- If only a size's missing runs would rule a claim out (rule 14), the verdict is inconclusive, and names the claim and the next curve. Otherwise that size is judged like the rest, so it can count toward a pass.
 - A violation gives the count of the run that was over. That size's sample is still the mean of its runs so far, so it may be within the bound.
 - The first stride is a full quarter of the first size.
 - A bound's first measured violation is the one reported, with no search between sizes.

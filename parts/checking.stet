@@ -49,12 +49,24 @@ pub fn check<E>(claimed: Growth, run: fn(Int) -> Int fails E, plan: Plan = Plan 
   claim if succeeds { are_samples_of(result.samples, runs_made(), plan, :growing) }
   claim fails == (run_once failed _)
 
-  // The verdict is on the user's claim and all of the samples, so the claims on `judge` cover it.
+  // The verdict is on the user's claim and all of the samples, so the claims on `judge` cover it,
+  // unless only the last size's missing runs would rule the claim out.
   claim if succeeds {
-    result.claimed == claimed and result.verdict == judge(claimed, result.samples)
+    result.claimed == claimed
+      and if is_ruled_out_by(result.samples, claimed)
+          and not is_ruled_out_anyway(claimed, result.samples, runs_made(), plan) {
+            is_undecided(result.verdict, claimed)
+          } else {
+            result.verdict == judge(claimed, result.samples)
+          }
   }
 
-  claim if succeeds { result == growth_report(claimed, result.samples) }
+  claim if succeeds
+      and runs_at(result.samples[result.samples.size - 1].size, runs_made()) == plan.runs_per_size {
+    result.verdict == judge(claimed, result.samples)
+  }
+
+  claim if succeeds { is_report_on(result, claimed, runs_made(), plan) }
 
   // With enough to compare, counts that are exactly a polynomial keep every claim that covers it.
   claim if succeeds and result.verdict is not :too_few_sizes {
@@ -86,26 +98,54 @@ pub fn check<E>(claimed: Growth, run: fn(Int) -> Int fails E, plan: Plan = Plan 
     is_ruled_out_anyway(claimed, result.samples, runs_made(), plan)
   }
 
-  samples = measure(plan, :growing, run).samples
+  measured = measure(plan, :growing, run)
+  samples = measured.samples
   proof samples_are_means(runs_made(), plan, :growing, none)
   prove sizes_rise(large_samples(samples)) by {
     still_rise_from(max(samples[samples.size - 1].size.isqrt(), 2), samples)
   }
 
-  growth_report(claimed, samples)
+  growth_report(claimed, samples, measured.least_mean(plan))
 }
 
-fn growth_report(claimed: Growth, take samples: List<Sample>) -> GrowthReport {
+// `least_mean` is what the last sample would be if any runs that its size lacks had cost nothing.
+fn growth_report(claimed: Growth, take samples: List<Sample>, least_mean: Count) -> GrowthReport {
   claim result.claimed == claimed and result.samples == old samples
-  claim result.verdict == judge(claimed, result.samples)
+  claim if is_ruled_out_by(result.samples, claimed)
+      and not is_ruled_out_at_least(claimed, result.samples, least_mean) {
+    is_undecided(result.verdict, claimed)
+  } else {
+    result.verdict == judge(claimed, result.samples)
+  }
+
   claim (result.breaks_at is not none) == rules_out(result.verdict, claimed)
   claim if result.verdict is :holds(closest) { Int(closest) <= Int(claimed) }
   claim if result.verdict is :inconclusive(flatter, steeper) { Int(flatter) < Int(steeper) }
   claim if result.breaks_at is some(size) { is_breaking_size(size, claimed, result.samples) }
 
-  verdict = judge(claimed, samples)
+  var verdict = judge(claimed, samples)
+  if rules_out(verdict, claimed) and hangs_on_missing_runs(claimed, samples, least_mean) {
+    verdict = undecided(claimed)
+  }
+
   breaks_at = if rules_out(verdict, claimed) { some(breaking_size(claimed, samples)) } else { none }
   GrowthReport { claimed, verdict, breaks_at, samples }
+}
+
+// Whether samples that rule a claim out only do so because the last size lacks some of its runs.
+// Those that were made may be the costly ones, as with a cold cache.
+fn hangs_on_missing_runs(claimed: Growth, samples: [Sample], least_mean: Count) -> Bool {
+  claim if is_ruled_out_by(samples, claimed) {
+    result == not is_ruled_out_at_least(claimed, samples, least_mean)
+  }
+
+  last = samples.last() else return false
+  if last.steps == least_mean { return false }
+
+  var cheapest = copy samples
+  cheapest[samples.size - 1].steps = least_mean
+  not rules_out(judge(claimed, samples[..samples.size - 1]), claimed)
+    and not rules_out(judge(claimed, cheapest), claimed)
 }
 
 // The smallest size such that a check which ended there, or at any later one, would have ruled the
@@ -155,10 +195,19 @@ spec fn is_ruled_out_anyway(
   runs: [Sample],
   plan: Plan,
 ) -> Bool {
+  is_ruled_out_at_least(claimed, samples, mean_of(last_total(runs), plan.runs_per_size))
+}
+
+spec fn is_ruled_out_at_least(claimed: Growth, samples: [Sample], least_mean: Int) -> Bool {
   last = samples.last() else return false
+  steps = Count.of(least_mean) else return false
   others = samples[..samples.size - 1]
-  is_ruled_out_by(others, claimed) or any steps: Count {
-    is_mean(steps, total_at(last.size, runs), plan.runs_per_size)
-      and is_ruled_out_by(others + [Sample { size: last.size, steps }], claimed)
-  }
+  is_ruled_out_by(others, claimed)
+    or is_ruled_out_by(others + [Sample { size: last.size, steps }], claimed)
+}
+
+// The report is the usual one on its samples, given the runs behind the last of them.
+spec fn is_report_on(report: GrowthReport, claimed: Growth, runs: [Sample], plan: Plan) -> Bool {
+  Count.of(mean_of(last_total(runs), plan.runs_per_size)) is some(least_mean)
+    and report == growth_report(claimed, report.samples, least_mean)
 }

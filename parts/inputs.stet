@@ -194,7 +194,7 @@ spec fn is_end_together(runs: [List<Sample>], plan: Plan, bound: Bound?) -> Bool
     or every own in runs { is_finished(own, plan) }
 }
 
-// Each input has the samples and the last run of its own runs.
+// Each input has the samples, the last run and the last total of its own runs.
 spec fn are_measured(
   measured: [Measured],
   runs: [List<Sample>],
@@ -202,6 +202,8 @@ spec fn are_measured(
   spacing: Spacing,
 ) -> Bool {
   measured.size == runs.size and every i, own in runs {
-    measured[i].samples == samples_after(own, plan, spacing) and measured[i].last_run == own.last()
+    measured[i].samples == samples_after(own, plan, spacing)
+      and measured[i].last_run == own.last()
+      and measured[i].last_total == last_total(own)
   }
 }

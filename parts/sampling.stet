@@ -25,13 +25,25 @@ NegativeCount is Shown {
 
 // What one function's runs have shown. Each size has one sample, which is the mean of its runs. A
 // mean could hide a run that's over a bound, and only the last run can be, so that one is kept.
-type Measured { samples: List<Sample> = [], last_run: Sample? = none }
+// Only the last size can lack some of its runs, so the total of that one's is kept too.
+type Measured { samples: List<Sample> = [], last_run: Sample? = none, last_total: i128 = 0 }
+  where last_total >= 0
 
 // Records the run that was made at the cursor.
 fn Measured.add(edit self, cursor: Cursor, steps: Count) {
   if cursor.runs > 0 { _ = @samples.pop() }
   @samples.push(Sample { size: cursor.size, steps: cursor.mean_with(steps) })
   @last_run = Sample { size: cursor.size, steps }
+  @last_total = cursor.total + steps
+}
+
+// What the last sample would be if any runs that its size lacks had cost nothing.
+fn Measured.least_mean(self, plan: Plan) -> Count {
+  claim result == mean_of(@last_total, plan.runs_per_size)
+
+  mean = (@last_total - 1).floor_div(plan.runs_per_size) + 1
+  if not (0 <= mean <= Int.max_value()) { panic("it's no more than the size's highest count") }
+  Int(mean)
 }
 
 // Runs the user's code at growing sizes, until the budget is spent, the plan's largest size has
@@ -51,6 +63,7 @@ fn measure<E>(
   claim if succeeds {
     result.samples == samples_after(runs_made(), plan, spacing)
       and result.last_run == runs_made().last()
+      and result.last_total == last_total(runs_made())
   }
 
   claim fails == (run_once failed _)
@@ -250,6 +263,19 @@ spec fn runs_at(size: Int, runs: [Sample]) -> Int { runs.count(run => run.size =
 
 spec fn total_at(size: Int, runs: [Sample]) -> Int {
   runs.sum(run => if run.size == size { run.steps } else { 0 })
+}
+
+// The total of the runs at the last size.
+spec fn last_total(runs: [Sample]) -> Int {
+  if runs.last() is some(last) { total_at(last.size, runs) } else { 0 }
+}
+
+spec fn mean_of(total: Int, count: Int) -> Int {
+  require count >= 1
+
+  claim is_mean(result, total, count)
+
+  total.ceil_div(count)
 }
 
 // Whether `mean` is the mean of `count` numbers with this total, rounded up.

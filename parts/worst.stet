@@ -57,9 +57,9 @@ pub fn check_inputs<T, E>(
   }
 
   claim if succeeds {
-    every input in result.inputs {
+    every i, input in result.inputs {
       if input.report is some(report) {
-        report.samples.size >= 1 and report == growth_report(claimed, report.samples)
+        report.samples.size >= 1 and is_report_on(report, claimed, runs_of_input(i), plan)
       }
     }
   }
@@ -96,7 +96,7 @@ pub fn check_inputs<T, E>(
     samples_are_means(own, plan, :growing, none)
   }
 
-  report_each(inputs, measured, own => growth_report(claimed, own.samples))
+  report_each(inputs, measured, own => growth_report(claimed, own.samples, own.least_mean(plan)))
 }
 
 // Calls `run` with each input's value at growing sizes, and stops at the first count that's over

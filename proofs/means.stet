@@ -29,6 +29,7 @@ proof fn last_run_finishes(
   require run.size == cursor_after(runs, plan, spacing).size
 
   claim is_finished(runs + [run], plan) == cursor_after(runs, plan, spacing).is_last(plan)
+  claim last_total(runs + [run]) == cursor_after(runs, plan, spacing).total + run.steps
 
   cursor_counts_runs(runs, plan, spacing, bound)
 }
