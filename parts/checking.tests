@@ -519,3 +519,22 @@ test "a size that lacks runs only rules a claim out if no counts for them could 
     rules_out(judge(:linear, others), :linear) or rules_out(judge(:linear, cheapest), :linear)
   expect (report.breaks_at is not none) == (is_out and is_out_anyway)
 }
+
+fn passed_claims(run: fn(Int) -> Int, plan: Plan = Plan {}) -> List<Growth> {
+  Growth.all.filter(claimed => check(claimed, run, plan).holds())
+}
+
+test "linear code with a fast path keeps every looser claim too" {
+  small = Plan { max_size: 100 }
+  wobble = each(0, 1)
+  expect passed_claims(n => wobble * (n % 2) + if n <= 32 { n } else { 6 * n }, small)
+    == [:linear, :linearithmic, :quadratic, :cubic, :exponential]
+  expect check(:square_root, n => if n <= 32 { n } else { 6 * n }, small).breaks_at is not none
+
+  expect passed_claims(n => if n <= 1_000 { n } else { 20 * n })
+    == [:linear, :linearithmic, :quadratic, :cubic, :exponential]
+}
+
+test "constant code with a fast path keeps all eight claims" {
+  expect passed_claims(n => if n <= 10_000 { 1 } else { 100 }).size == 8
+}
