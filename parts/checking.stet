@@ -211,3 +211,17 @@ spec fn is_report_on(report: GrowthReport, claimed: Growth, runs: [Sample], plan
   Count.of(mean_of(last_total(runs), plan.runs_per_size)) is some(least_mean)
     and report == growth_report(claimed, report.samples, least_mean)
 }
+
+// A claim is an upper limit, so counts that keep one keep every looser one.
+proof fn looser_claims_pass(
+  claimed: Growth,
+  looser: Growth,
+  samples: List<Sample>,
+  least_mean: Count,
+) {
+  require Int(claimed) <= Int(looser)
+
+  claim if growth_report(claimed, samples, least_mean).holds() {
+    growth_report(looser, samples, least_mean).holds()
+  }
+}

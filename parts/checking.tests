@@ -538,3 +538,21 @@ test "linear code with a fast path keeps every looser claim too" {
 test "constant code with a fast path keeps all eight claims" {
   expect passed_claims(n => if n <= 10_000 { 1 } else { 100 }).size == 8
 }
+
+type Power = Int where 0 <= it <= 3
+
+test "counts that pass a claim pass every looser one" (
+  power: Power,
+  setup: u8,
+  turn: u8,
+  factor: u8,
+  extra: u16,
+  runs_per_size: Factor,
+) {
+  plan = Plan { max_size: Int(extra) + 1, runs_per_size }
+  passed = passed_claims(n => {
+    setup + n % 2 + n.pow(power) * if n <= turn { 1 } else { Int(factor) }
+  }, plan)
+
+  expect passed == Growth.all.last_items(passed.size)
+}
