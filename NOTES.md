@@ -18,6 +18,7 @@ None.
 12. A sample's count is exactly the mean of the runs made for it, rounded up, however large their counts are.
 13. With one run at each size, which is the default, each sample is that run, and repeating has no effect on the runs or the reports.
 14. A size that lacks some of its runs never rules a claim out if the other sizes don't, unless it still would had the missing runs cost nothing.
+15. If a claim passes, every looser claim passes on the same counts.
 
 ## Other rules
 - The budget is in counted steps, over every run, and the last run may overspend it.
@@ -27,6 +28,7 @@ None.
 - The first stride is a full quarter of the first size.
 - A bound's first measured violation is the one reported, with no search between sizes.
 - An explicit bound may pass on very few sizes, or even one.
+- The rules below judge each claim alone. One that doesn't pass by them, but is looser than one that does, gets the verdict of the nearest such claim (rule 15).
 - A tie is inconclusive even with both curves on one side of the claim.
 - A claim may pass when noise leaves its pace unclear.
 - A claim may pass when setup is nearly all of every count.

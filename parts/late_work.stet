@@ -4,9 +4,9 @@
 
 part of growth
 
-// Judges a claim by samples whose sizes rise. Those from a late start on may earn it a pass, or
+// Judges a claim without regard to any other. The sizes from a late start on may earn it a pass, or
 // save it from being ruled out.
-fn judge(claimed: Growth, samples: [Sample]) -> Verdict {
+fn judge_alone(claimed: Growth, samples: [Sample]) -> Verdict {
   spec overall = judge_overall(claimed, samples)
 
   // Nothing else changes, so the claims on `judge_overall` cover all other verdicts.

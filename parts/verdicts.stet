@@ -15,6 +15,29 @@ pub type Verdict =
 // How the counts move against the claimed curve, once noise has been allowed for.
 type Pace = keeps_within | unclear | pulls_away
 
+// Judges a claim by samples whose sizes rise. A claim is an upper limit, so it also passes if a
+// stricter one does. That can happen because a leap past the stricter curve may not be one past
+// the looser, which is then fitted across it.
+fn judge(claimed: Growth, samples: [Sample]) -> Verdict {
+  spec own = judge_alone(claimed, samples)
+
+  claim (result is :holds(_)) == any stricter: Growth {
+    Int(stricter) <= Int(claimed) and judge_alone(stricter, samples) is :holds(_)
+  }
+
+  claim if own is :holds(_) or result is not :holds(_) { result == own }
+  claim if result is :holds(closest) { Int(closest) <= Int(claimed) }
+  claim (result is :too_few_sizes) == not can_fit(plot(samples))
+
+  verdict = judge_alone(claimed, samples)
+  if verdict is :holds(_) | :too_few_sizes { return verdict }
+  for stricter in reverse Growth.all[..Int(claimed)] {
+    if judge_alone(stricter, samples) is :holds(closest) { return :holds(closest) }
+  }
+
+  verdict
+}
+
 // Judges a claim by all of the compared sizes, or by those from the last cliff on.
 fn judge_overall(claimed: Growth, samples: [Sample]) -> Verdict {
   spec settled = points_from_last_cliff(claimed, samples)
