@@ -51,14 +51,14 @@ pub fn check<E>(claimed: Growth, run: fn(Int) -> Int fails E, plan: Plan = Plan 
 
   // The verdict is on the user's claim and all of the samples, so the claims on `judge` cover it,
   // unless only the last size's missing runs would rule the claim out.
+  claim if succeeds { result.claimed == claimed }
   claim if succeeds {
-    result.claimed == claimed
-      and if is_ruled_out_by(result.samples, claimed)
-          and not is_ruled_out_anyway(claimed, result.samples, runs_made(), plan) {
-            is_undecided(result.verdict, claimed)
-          } else {
-            result.verdict == judge(claimed, result.samples)
-          }
+    if is_ruled_out_by(result.samples, claimed)
+        and not is_ruled_out_anyway(claimed, result.samples, runs_made(), plan) {
+      is_undecided(result.verdict, claimed)
+    } else {
+      result.verdict == judge(claimed, result.samples)
+    }
   }
 
   claim if succeeds
@@ -105,7 +105,11 @@ pub fn check<E>(claimed: Growth, run: fn(Int) -> Int fails E, plan: Plan = Plan 
     still_rise_from(max(samples[samples.size - 1].size.isqrt(), 2), samples)
   }
 
-  growth_report(claimed, samples, measured.least_mean(plan))
+  least_mean = measured.least_mean(plan)
+  spec last = samples[samples.size - 1]
+  prove last_total(runs_made()) == total_at(last.size, runs_made())
+  prove if runs_at(last.size, runs_made()) == plan.runs_per_size { least_mean == last.steps }
+  growth_report(claimed, samples, least_mean)
 }
 
 // `least_mean` is what the last sample would be if any runs that its size lacks had cost nothing.
@@ -118,9 +122,13 @@ fn growth_report(claimed: Growth, take samples: List<Sample>, least_mean: Count)
     result.verdict == judge(claimed, result.samples)
   }
 
+  claim if result.samples.last()?.steps == least_mean {
+    result.verdict == judge(claimed, result.samples)
+  }
+
   claim (result.breaks_at is not none) == rules_out(result.verdict, claimed)
-  claim if result.verdict is :holds(closest) { Int(closest) <= Int(claimed) }
-  claim if result.verdict is :inconclusive(flatter, steeper) { Int(flatter) < Int(steeper) }
+  claim is_well_formed(result.verdict, claimed)
+  claim passes_polynomials(result.verdict, claimed, result.samples)
   claim if result.breaks_at is some(size) { is_breaking_size(size, claimed, result.samples) }
 
   var verdict = judge(claimed, samples)
@@ -185,7 +193,7 @@ spec fn is_breaking_size(size: Int, claimed: Growth, samples: [Sample]) -> Bool 
 }
 
 spec fn is_ruled_out_by(samples: [Sample], claimed: Growth) -> Bool {
-  samples.size <= 1 << 48 and rules_out(judge(claimed, samples), claimed)
+  1 <= samples.size <= 1 << 48 and rules_out(judge(claimed, samples), claimed)
 }
 
 // The other sizes rule the claim out, or the last would if any runs that it lacks had cost nothing.
@@ -213,7 +221,7 @@ spec fn is_report_on(report: GrowthReport, claimed: Growth, runs: [Sample], plan
 }
 
 // A claim is an upper limit, so counts that keep one keep every looser one.
-proof fn looser_claims_pass(
+pub proof fn looser_claims_pass(
   claimed: Growth,
   looser: Growth,
   samples: List<Sample>,
@@ -221,7 +229,8 @@ proof fn looser_claims_pass(
 ) {
   require Int(claimed) <= Int(looser)
 
-  claim if growth_report(claimed, samples, least_mean).holds() {
-    growth_report(looser, samples, least_mean).holds()
+  claim if growth_report(claimed, samples, least_mean) returns strict
+      and growth_report(looser, samples, least_mean) returns loose {
+    loose.holds() or not strict.holds()
   }
 }

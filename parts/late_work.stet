@@ -20,6 +20,10 @@ fn judge_alone(claimed: Growth, samples: [Sample]) -> Verdict {
         rules_out(overall, claimed) and is_undecided(result, claimed)
       }
 
+  claim is_well_formed(result, claimed)
+  claim (result is :too_few_sizes) == not can_fit(plot(samples))
+  claim passes_polynomials(result, claimed, samples)
+
   verdict = judge_overall(claimed, samples)
   if verdict is :holds(_) | :too_few_sizes { return verdict }
 

@@ -26,13 +26,19 @@ fn judge(claimed: Growth, samples: [Sample]) -> Verdict {
   }
 
   claim if own is :holds(_) or result is not :holds(_) { result == own }
-  claim if result is :holds(closest) { Int(closest) <= Int(claimed) }
+  claim is_well_formed(result, claimed)
   claim (result is :too_few_sizes) == not can_fit(plot(samples))
+  claim if samples.size < 6 { result is :too_few_sizes }
+  claim passes_polynomials(result, claimed, samples)
 
   verdict = judge_alone(claimed, samples)
   if verdict is :holds(_) | :too_few_sizes { return verdict }
-  for stricter in reverse Growth.all[..Int(claimed)] {
-    if judge_alone(stricter, samples) is :holds(closest) { return :holds(closest) }
+  for at in reverse 0..Int(claimed) {
+    invariant every tried: Growth {
+      if at <= Int(tried) <= Int(claimed) { judge_alone(tried, samples) is not :holds(_) }
+    }
+
+    if judge_alone(Growth.all[at], samples) is :holds(closest) { return :holds(closest) }
   }
 
   verdict
@@ -43,17 +49,8 @@ fn judge_overall(claimed: Growth, samples: [Sample]) -> Verdict {
   spec settled = points_from_last_cliff(claimed, samples)
 
   claim (result is :too_few_sizes) == not can_fit(plot(samples))
-
-  // Counts that are exactly a polynomial keep every claim that covers it.
-  claim every polynomial: Polynomial {
-    if can_fit(plot(samples))
-        and sizes_rise(large_samples(samples))
-        and polynomial.matches(large_samples(samples))
-        and polynomial.growth() is some(highest)
-        and Int(highest) <= Int(claimed) {
-      result == :holds(highest)
-    }
-  }
+  claim is_well_formed(result, claimed)
+  claim passes_polynomials(result, claimed, samples)
 
   // On any other counts, the claims on `judge_points` cover the verdict, unless they leap again.
   claim if can_fit(plot(samples)) and not covers_exactly(claimed, samples) {
@@ -103,6 +100,28 @@ spec fn is_undecided(verdict: Verdict, claimed: Growth) -> Bool {
     and Int(steeper) == Int(claimed) + 1
 }
 
+// A pass names a curve that the claim covers, and a tie names the flatter curve first.
+spec fn is_well_formed(verdict: Verdict, claimed: Growth) -> Bool {
+  match verdict {
+    :holds(closest) => Int(closest) <= Int(claimed)
+    :inconclusive(flatter, steeper) => Int(flatter) < Int(steeper)
+    else => true
+  }
+}
+
+// Counts that are exactly a polynomial keep every claim that covers it.
+spec fn passes_polynomials(verdict: Verdict, claimed: Growth, samples: [Sample]) -> Bool {
+  samples.size <= 1 << 48 and every polynomial: Polynomial {
+    if verdict is not :too_few_sizes
+        and sizes_rise(large_samples(samples))
+        and polynomial.matches(large_samples(samples))
+        and polynomial.growth() is some(highest)
+        and Int(highest) <= Int(claimed) {
+      verdict == :holds(highest)
+    }
+  }
+}
+
 spec fn covers_exactly(claimed: Growth, samples: [Sample]) -> Bool {
   samples.size <= 1 << 48
     and large_samples(samples).size >= 4
@@ -125,6 +144,8 @@ fn judge_points(claimed: Growth, points: [Point]) -> Verdict {
   } else {
     result == judge_by_scores(claimed, points)
   }
+
+  claim is_well_formed(result, claimed) and result is not :too_few_sizes
 
   if not is_exponential(points) { return judge_by_scores(claimed, points) }
   if claimed is :exponential { :holds(:exponential) } else { :exceeded(:exponential) }
