@@ -1,7 +1,8 @@
 # Notes
 
 ## Open questions
-None.
+- Do rules 5 and 6 give way to rule 15? A looser claim may be fitted across a leap that a stricter one is judged after, and then finds a tie or a steeper curve. I let it pass, since the ticket's cases do, and take the best fit to be the one after the leap.
+- May a size that lacks some of its runs help a claim to pass, as when it's the sixth? It still may. I read "it can at most withhold a pass" as a limit on the harm that it can do.
 
 ## Rules that must always hold
 1. An explicit bound is judged exactly. One step too many in any run is a violation, and a count that meets the bound isn't, however large the numbers are.
@@ -9,7 +10,7 @@ None.
 3. My code is never run once the budget is spent, even partway through a size, or at a size outside my plan. Nor does a check give up while it has budget and sizes left, unless it has found a violation of my bound.
 4. An amortized check shows me the first operation that the credit can't pay for. Later savings never excuse it, and a sequence that's always paid for passes.
 5. When two curves fit about equally well, I'm told that it's inconclusive, and which two they are.
-6. A growth claim never passes when the counts fit a steeper curve best, or when too little was measured to tell.
+6. A growth claim never passes when the counts fit a steeper curve best, or when too little was measured to tell. Here and in rule 5, the counts that are fitted may be just those after a leap or a late start.
 7. If there's enough to compare, and my counts are exactly a polynomial that my claim covers, my claim passes.
 8. Being close to such a polynomial earns nothing: one step off, and the usual rules decide.
 9. On several inputs, my claim never passes unless each of them was run and keeps it by its own counts. One input's counts never excuse another's.

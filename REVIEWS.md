@@ -1,5 +1,7 @@
 # Reviews
 
+Bugs 1 to 5 below have since been fixed, and so has the first gap. README.md says where each fix stops helping.
+
 ## 2027-01-07, at fd0427c
 
 I tried these through callers that aren't committed:
