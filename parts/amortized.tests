@@ -51,6 +51,12 @@ test "the allowance follows each operation's size" {
     == "the credit runs out at index 1 (size 2): it costs 4, with 3 to spend"
 }
 
+test "an allowance below zero can overdraw an operation that costs nothing" {
+  operations = [Sample { size: 5, steps: 0 }, Sample { size: 0, steps: 0 }]
+  expect "{check_amortized(Bound { linear: 1, constant: -3, divisor: 2 }, operations)}"
+    == "the credit runs out at index 1 (size 0): it costs 0, with -1 to spend"
+}
+
 test "credit may be far larger than an Int" {
   most = Int.max_value()
   expect check_amortized(Bound { constant: most }, costing([0, 0, 0, most, most]), most).holds()

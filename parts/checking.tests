@@ -497,6 +497,31 @@ test "a size that lacks some runs changes nothing if it agrees with the rest" {
   expect check(:quadratic, n => n * n, ten_runs).holds()
 }
 
+test "a size that lacks some runs may count toward a pass" {
+  (budget, run_count, text) = each(
+    (43, 13, "O(n) holds at 7 sizes from 1 to 7: the closest curve is O(n)"),
+    (42, 12, "O(n) can't be judged at just 6 sizes from 1 to 6: raise the budget or max_size"),
+  )
+
+  (report, runs) = check_cold(:linear, Plan { budget, runs_per_size: 2 }, n => n, n => n)
+  expect runs.size == run_count and "{report}" == text
+}
+
+test "one run out of two has to leap over tenfold to rule a claim out" {
+  (factor, text) = each(
+    (
+      10,
+      "O(n) is inconclusive at 23 sizes from 1 to 113: O(n) and O(n log n) fit about equally well",
+    ),
+    (11, "O(n) stops holding at size 113: the counts pull away from it"),
+  )
+
+  plan = Plan { budget: 1_100, runs_per_size: 2 }
+  (report, runs) = check_cold(:linear, plan, n => if n <= 100 { n } else { factor * n }, n => n)
+  expect runs.size == 45 and runs.count(run => run.size == 113) == 1
+  expect "{report}" == text
+}
+
 type SomeRuns = Int where 2 <= it <= 20
 
 test "a size that lacks runs only rules a claim out if no counts for them could save it" (
@@ -537,6 +562,11 @@ test "linear code with a fast path keeps every looser claim too" {
 
 test "constant code with a fast path keeps all eight claims" {
   expect passed_claims(n => if n <= 10_000 { 1 } else { 100 }).size == 8
+}
+
+test "counts that leap sixfold and stay level are closest to O(1) under every claim" {
+  report = check(each(Growth.all), n => if n <= 100 { 1 } else { 6 }, Plan { max_size: 1_000 })
+  expect report.verdict == :holds(:constant)
 }
 
 type Power = Int where 0 <= it <= 3

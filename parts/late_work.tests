@@ -18,6 +18,11 @@ test "late work only earns a pass if it's exactly a polynomial" {
     == :inconclusive(:linear, :linearithmic)
 }
 
+test "late work that's exactly a square keeps a quadratic claim" {
+  report = check(:quadratic, n => max(n - 99, 0).pow(2), Plan { max_size: 1_000 })
+  expect "{report}" == "O(n^2) holds at 34 sizes from 1 to 1000: the closest curve is O(n^2)"
+}
+
 test "work that starts near the largest size can't be told from faster growth" {
   expect check(:linear, n => max(n - 499, 0), Plan { max_size: 1_000 }).breaks_at is not none
 }

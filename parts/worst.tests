@@ -61,6 +61,20 @@ test "of inputs that hold, the worst has the steepest curve, and then the highes
   ]
 }
 
+fn fast_path(n: Int) -> Int {
+  if n <= 32 { n } else { 6 * n }
+}
+
+test "an input that passes by a stricter claim is ranked by that claim's closest curve" {
+  inputs = [input("plain", times(_, 1)), input("fast", fast_path)]
+  report = check_costs(:linearithmic, inputs, Plan { max_size: 100 })
+  expect report.holds()
+  expect "{report}".lines() == [
+    "fast: O(n log n) holds at 25 sizes from 1 to 100: the closest curve is O(n)",
+    "plain: O(n log n) holds at 23 sizes from 1 to 100: the closest curve is O(n)",
+  ]
+}
+
 test "an inconclusive input isn't a pass, even if either curve would keep the claim" {
   report = check_costs(:quadratic, [input("plain", square), input("split", times_root)])
   expect not report.holds()
@@ -238,9 +252,22 @@ test "one input gets the same runs and report on a bound as its function alone" 
 }
 
 test "the worst of inputs that were run twice at each size has the highest mean" {
-  inputs = [input("a", times(_, 1)), input("b", times(_, 10))]
-  report = bound_costs(Bound { linear: 10 }, inputs, Plan { max_size: 3, runs_per_size: 2 })
+  // The first input has the highest run and the highest last run, but its mean is 10.
+  inputs = [Input { name: "a", value: [1, 19] }, Input { name: "b", value: [11, 11] }]
+  var runs = 0
+  report = check_bound_on_inputs(
+    Bound { constant: 20 },
+    inputs,
+    (costs, _) => {
+      runs += 1
+      costs[(runs - 1) % 2]
+    },
+    Plan { max_size: 3, runs_per_size: 2 },
+  )
+
   expect report.holds() and report.worst().name == "b"
+  expect report.inputs.flat_map(each => each.report?.samples else []).map(sample => sample.steps)
+    == [10, 10, 10, 11, 11, 11]
 }
 
 test "an input's one unlucky run violates a bound, and nothing more is run" {
