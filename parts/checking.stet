@@ -26,8 +26,8 @@ pub GrowthReport is Shown {
       :inconclusive(flatter, steeper) => {
         tie =
           "{@claimed} is inconclusive at {sizes}: {flatter} and {steeper} fit about equally well"
-        if Int(flatter) > Int(@claimed) { return "{tie}, and either would break it{place}" }
-        if Int(steeper) <= Int(@claimed) { "{tie}, and either would keep it" } else { tie }
+        if not @claimed.covers(flatter) { return "{tie}, and either would break it{place}" }
+        if @claimed.covers(steeper) { "{tie}, and either would keep it" } else { tie }
       }
       :too_few_sizes => "{@claimed} can't be judged at just {sizes}: raise the budget or max_size"
     }
@@ -73,18 +73,19 @@ pub fn check<E>(claimed: Growth, run: fn(Int) -> Int fails E, plan: Plan = Plan 
     every polynomial: Polynomial {
       if polynomial.matches(large_samples(result.samples))
           and polynomial.growth() is some(highest)
-          and Int(highest) <= Int(claimed) {
+          and claimed.covers(highest) {
         result.holds() and result.verdict == :holds(highest)
       }
     }
   }
 
-  claim if succeeds and result.verdict is :holds(closest) { Int(closest) <= Int(claimed) }
+  claim if succeeds and result.verdict is :holds(closest) { claimed.covers(closest) }
   claim if succeeds and result.holds() { result.samples.size >= 6 }
   claim if succeeds {
     (result.breaks_at is not none) == match result.verdict {
       :exceeded(_) => true
-      :inconclusive(flatter, steeper) => Int(claimed) < Int(flatter) < Int(steeper)
+      :inconclusive(flatter, steeper) =>
+        not claimed.covers(flatter) and steeper.is_steeper_than(flatter)
       else => false
     }
   }
@@ -177,7 +178,7 @@ fn breaking_size(claimed: Growth, samples: [Sample]) -> Count {
 fn rules_out(verdict: Verdict, claimed: Growth) -> Bool {
   match verdict {
     :exceeded(_) => true
-    :inconclusive(flatter, _) => Int(flatter) > Int(claimed)
+    :inconclusive(flatter, _) => not claimed.covers(flatter)
     :holds(_) | :too_few_sizes => false
   }
 }
@@ -227,7 +228,7 @@ pub proof fn looser_claims_pass(
   samples: List<Sample>,
   least_mean: Count,
 ) {
-  require Int(claimed) <= Int(looser)
+  require looser.covers(claimed)
 
   claim if growth_report(claimed, samples, least_mean) returns strict
       and growth_report(looser, samples, least_mean) returns loose {

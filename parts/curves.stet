@@ -22,6 +22,20 @@ pub Growth is Shown {
   fn text(self) -> Text { "O({@formula})" }
 }
 
+// A claim is an upper limit, so it covers its own curve and every flatter one.
+fn Growth.covers(self, curve: Growth) -> Bool {
+  // Other claims call this, so they rely on it being just the order of the table.
+  claim result == (Int(curve) <= Int(self))
+
+  not curve.is_steeper_than(self)
+}
+
+fn Growth.is_steeper_than(self, other: Growth) -> Bool {
+  claim result == (Int(self) > Int(other))
+
+  Int(self) > Int(other)
+}
+
 // A slope on a log-log plot, in ten-thousandths. So 10_000 is one more factor of n.
 type Slope = Int where -steepest_slope <= it <= steepest_slope
 

@@ -125,3 +125,9 @@ test "drift and noise are a regression's slope and standard error" {
 
 expect Growth.all.map(growth => "{growth}").join(" ")
   == "O(1) O(log n) O(sqrt n) O(n) O(n log n) O(n^2) O(n^3) O(c^n)"
+
+test "a claim covers its own curve and the flatter ones" {
+  expect Growth.all.filter(curve => Growth.linear.covers(curve))
+    == [:constant, :logarithmic, :square_root, :linear]
+  expect Growth.all.filter(curve => curve.is_steeper_than(:quadratic)) == [:cubic, :exponential]
+}

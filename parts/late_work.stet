@@ -11,11 +11,11 @@ fn judge_alone(claimed: Growth, samples: [Sample]) -> Verdict {
 
   // Nothing else changes, so the claims on `judge_overall` cover all other verdicts.
   claim result == overall
-    or Int(claimed) >= Int(Growth.linear)
+    or claimed.covers(:linear)
       and overall is :exceeded(_) | :inconclusive(_, _)
       and late_start(samples) is some(start)
       and if result is :holds(closest) {
-        exact_growth_from(start, samples) == closest and Int(closest) <= Int(claimed)
+        exact_growth_from(start, samples) == closest and claimed.covers(closest)
       } else {
         rules_out(overall, claimed) and is_undecided(result, claimed)
       }
@@ -28,9 +28,9 @@ fn judge_alone(claimed: Growth, samples: [Sample]) -> Verdict {
   if verdict is :holds(_) | :too_few_sizes { return verdict }
 
   // The counts before a late start are a straight line, which a flatter claim may not cover.
-  if Int(claimed) < Int(Growth.linear) { return verdict }
+  if not claimed.covers(:linear) { return verdict }
   start = late_start(samples) else return verdict
-  if exact_growth_from(start, samples) is some(exact) and Int(exact) <= Int(claimed) {
+  if exact_growth_from(start, samples) is some(exact) and claimed.covers(exact) {
     return :holds(exact)
   }
 

@@ -23,7 +23,7 @@ fn clear_rises(points: [Point]) -> List<Point>? {
   (growth, misfit) = best_match(rises)
 
   // A false pass is the worse mistake. With the right constant, n sqrt n looks much like n log n.
-  limit = if Int(growth) > Int(plain_growth) { 0.25 } else { 0.01 }
+  limit = if growth.is_steeper_than(plain_growth) { 0.25 } else { 0.01 }
   if misfit < limit and misfit < plain_misfit / 2.0 { rises } else { none }
 }
 

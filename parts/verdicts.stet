@@ -22,7 +22,7 @@ fn judge(claimed: Growth, samples: [Sample]) -> Verdict {
   spec own = judge_alone(claimed, samples)
 
   claim (result is :holds(_)) == any stricter: Growth {
-    Int(stricter) <= Int(claimed) and judge_alone(stricter, samples) is :holds(_)
+    claimed.covers(stricter) and judge_alone(stricter, samples) is :holds(_)
   }
 
   claim if own is :holds(_) or result is not :holds(_) { result == own }
@@ -35,7 +35,7 @@ fn judge(claimed: Growth, samples: [Sample]) -> Verdict {
   if verdict is :holds(_) | :too_few_sizes { return verdict }
   for at in reverse 0..Int(claimed) {
     invariant every tried: Growth {
-      if at <= Int(tried) <= Int(claimed) { judge_alone(tried, samples) is not :holds(_) }
+      if at <= Int(tried) and claimed.covers(tried) { judge_alone(tried, samples) is not :holds(_) }
     }
 
     if judge_alone(Growth.all[at], samples) is :holds(closest) { return :holds(closest) }
@@ -69,7 +69,7 @@ fn judge_overall(claimed: Growth, samples: [Sample]) -> Verdict {
   if not can_fit(plotted) { return :too_few_sizes }
 
   // An exact match is the best fit, even if its lower terms make it look like a cliff.
-  if exact_growth(large_samples(samples)) is some(exact) and Int(exact) <= Int(claimed) {
+  if exact_growth(large_samples(samples)) is some(exact) and claimed.covers(exact) {
     return :holds(exact)
   }
 
@@ -103,8 +103,8 @@ spec fn is_undecided(verdict: Verdict, claimed: Growth) -> Bool {
 // A pass names a curve that the claim covers, and a tie names the flatter curve first.
 spec fn is_well_formed(verdict: Verdict, claimed: Growth) -> Bool {
   match verdict {
-    :holds(closest) => Int(closest) <= Int(claimed)
-    :inconclusive(flatter, steeper) => Int(flatter) < Int(steeper)
+    :holds(closest) => claimed.covers(closest)
+    :inconclusive(flatter, steeper) => steeper.is_steeper_than(flatter)
     else => true
   }
 }
@@ -116,7 +116,7 @@ spec fn passes_polynomials(verdict: Verdict, claimed: Growth, samples: [Sample])
         and sizes_rise(large_samples(samples))
         and polynomial.matches(large_samples(samples))
         and polynomial.growth() is some(highest)
-        and Int(highest) <= Int(claimed) {
+        and claimed.covers(highest) {
       verdict == :holds(highest)
     }
   }
@@ -126,7 +126,7 @@ spec fn covers_exactly(claimed: Growth, samples: [Sample]) -> Bool {
   samples.size <= 1 << 48
     and large_samples(samples).size >= 4
     and exact_growth(large_samples(samples)) is some(exact)
-    and Int(exact) <= Int(claimed)
+    and claimed.covers(exact)
 }
 
 spec fn points_from_last_cliff(claimed: Growth, samples: [Sample]) -> [Point] {
@@ -196,7 +196,7 @@ fn compare_curves(claimed: Growth, points: [Point]) -> Verdict {
   // A claim never passes if any steeper curve scores as well as the one that's named.
   claim if result is :holds(named) {
     every steeper: Growth {
-      if Int(steeper) > Int(claimed) {
+      if not claimed.covers(steeper) {
         fit(steeper, points).drift.abs() > fit(named, points).drift.abs()
       }
     }
@@ -282,7 +282,7 @@ fn decide(claimed: Growth, fits: [Fit], overall: Pace, lately: Pace) -> Verdict 
     }
   }
 
-  claim if result is :inconclusive(flatter, steeper) { Int(flatter) < Int(steeper) }
+  claim if result is :inconclusive(flatter, steeper) { steeper.is_steeper_than(flatter) }
   claim result is not :too_few_sizes
 
   // A claim never passes if a steeper curve is as close as any, or if the counts are leaving it.
@@ -291,18 +291,18 @@ fn decide(claimed: Growth, fits: [Fit], overall: Pace, lately: Pace) -> Verdict 
       and overall is not :pulls_away
       and lately is not :pulls_away
       and every other in fits {
-        if Int(other.growth) > Int(claimed) { other.drift.abs() > best.drift.abs() }
+        if not claimed.covers(other.growth) { other.drift.abs() > best.drift.abs() }
       }
   }
 
   // Clear evidence gets a clear verdict.
   claim if not has_tie and overall == lately {
-    (if overall is :keeps_within and Int(best.growth) <= Int(claimed) { result is :holds(_) })
+    (if overall is :keeps_within and claimed.covers(best.growth) { result is :holds(_) })
       and if overall is :pulls_away { result is :exceeded(_) }
   }
 
   // Counts that fit a steeper curve best break the claim, unless they've since leveled off.
-  claim if not has_tie and Int(best.growth) > Int(claimed) {
+  claim if not has_tie and not claimed.covers(best.growth) {
     result
       == if lately is :keeps_within {
         :inconclusive(claimed, best.growth)
@@ -312,7 +312,7 @@ fn decide(claimed: Growth, fits: [Fit], overall: Pace, lately: Pace) -> Verdict 
   }
 
   // The last few sizes can't overrule the rest, or the rest them.
-  claim if not has_tie and Int(best.growth) <= Int(claimed) and claimed is not :exponential {
+  claim if not has_tie and claimed.covers(best.growth) and claimed is not :exponential {
     match (overall, lately) {
       (:pulls_away, :pulls_away) | (:pulls_away, :unclear) => result is :exceeded(none)
       (:pulls_away, :keeps_within) | (_, :pulls_away) => result is :inconclusive(flatter, steeper)
@@ -326,8 +326,7 @@ fn decide(claimed: Growth, fits: [Fit], overall: Pace, lately: Pace) -> Verdict 
   rivals = fits.filter(other => other.growth != closest.growth and fits_as_well(other, closest))
   if not rivals.is_empty() { return between(closest.growth, closest_fit(rivals).growth) }
 
-  is_steeper = Int(closest.growth) > Int(claimed)
-  if is_steeper {
+  if not claimed.covers(closest.growth) {
     // Growth that has since leveled off may have been a passing phase.
     if lately is :keeps_within { return between(claimed, closest.growth) }
     return :exceeded(closest.growth)
@@ -381,7 +380,7 @@ fn fits_as_well(other: Fit, closest: Fit) -> Bool {
 fn Fit.margin(self) -> Int { 3 * @noise }
 
 fn between(a: Growth, b: Growth) -> Verdict {
-  if Int(a) < Int(b) { :inconclusive(a, b) } else { :inconclusive(b, a) }
+  if b.is_steeper_than(a) { :inconclusive(a, b) } else { :inconclusive(b, a) }
 }
 
 // The counts may gain on the claimed curve by half a factor of log n. Lower-order terms, as in

@@ -26,7 +26,7 @@ test "every curve is told from every other" {
   scale = each(1, 20)
   setup = each(0, 500)
   verdict = verdict_on(claimed, n => setup + scale * typical_count(actual, n))
-  expect verdict == if Int(actual) <= Int(claimed) { :holds(actual) } else { :exceeded(actual) }
+  expect verdict == if claimed.covers(actual) { :holds(actual) } else { :exceeded(actual) }
 }
 
 test "a small plan never rules out a true claim, and from size 10 on never passes a false one" {
@@ -37,7 +37,7 @@ test "a small plan never rules out a true claim, and from size 10 on never passe
         measure(Plan { first_size, max_size }, :growing, n => typical_count(actual, n)).samples
       for claimed in Growth.all {
         verdict = judge(claimed, samples)
-        if Int(actual) <= Int(claimed) {
+        if claimed.covers(actual) {
           expect not rules_out(verdict, claimed)
         } else if max_size >= 10 {
           expect verdict is not :holds(_)
@@ -214,7 +214,7 @@ test "a constant in the counts doesn't change their curve" (
     if actual is :exponential {
       // Its base is estimated from the counts, so it doesn't fit exactly, and may tie.
       expect claimed is :exponential or verdict is not :holds(_)
-    } else if Int(actual) <= Int(claimed) {
+    } else if claimed.covers(actual) {
       expect verdict == :holds(actual)
     } else {
       expect verdict == :exceeded(actual)
