@@ -7,7 +7,7 @@ import big { Integer }
 
 part parts/sampling, parts/bounds, parts/amortized
 part parts/curves, parts/offsets, parts/polynomials, parts/exponentials, parts/leaps
-part parts/verdicts, parts/late_work, parts/checking
+part parts/scores, parts/pace, parts/verdicts, parts/late_work, parts/checking
 part parts/inputs, parts/worst
 part proofs/interpolation, proofs/means, proofs/turns
 

@@ -49,6 +49,9 @@ const steepest_slope = 1_000_000_000
 // after allowing for the drift.
 type Fit { growth: Growth, drift: Slope, noise: Slope, is_erratic: Bool } where noise >= 0
 
+// How far noise may have moved the drift. It's wide, since it may come from a handful of points.
+fn Fit.margin(self) -> Int { 3 * @noise }
+
 // A sample on a log-log plot. If `log_steps` is of the difference from another count, which was
 // taken as setup, `setup_size` is the size at which that was measured. Otherwise it's 0.
 type Point { size: Count, steps: Count, log_size: F64, log_steps: F64, setup_size: Count }

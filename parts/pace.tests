@@ -1,0 +1,42 @@
+// Whether counts at sizes 100, 150, 200, 201, 300 and 400 have taken off from a constant.
+fn takes_off(counts: [Count; 6]) -> Bool {
+  sizes = [100, 150, 200, 201, 300, 400]
+  points = List.filled_by(6, i => to_point(Sample { size: sizes[i], steps: counts[i] }))
+  has_taken_off(:constant, points)
+}
+
+test takes_off {
+  [10, 10, 10, 20, 30, 50] => false
+  [10, 10, 10, 20, 30, 51] => true
+  [10, 10, 11, 20, 30, 51] => false  // It's measured from every size up to half the last.
+  [11, 10, 10, 20, 30, 51] => false
+  [10, 10, 10, 20, 99, 50] => false  // Only the last count matters.
+}
+
+// The pace against a constant of counts that follow a power of log n, which is given in percent.
+// The sizes are huge, since such a curve bends at small ones, and its bend would count as noise.
+fn pace_of_log_power(percent: Int) -> Pace {
+  pace(:constant, List.filled_by(12, i => {
+    size = 1 << (40 + i)
+    steps = (1e6 * F64(size).ln().pow(F64(percent) / 100.0)).to_int() else panic("it's small")
+    to_point(Sample { size, steps })
+  }))
+}
+
+test "counts may gain half a factor of log n on a claim" {
+  expect pace_of_log_power(45) == :keeps_within
+  expect pace_of_log_power(50) == :unclear
+  expect pace_of_log_power(55) == :pulls_away
+}
+
+test "the gain that's allowed is the same wherever the plan starts" {
+  (claimed, power) = each((Growth.quadratic, 2), (:cubic, 3))
+  plan = Plan { first_size: each(0..=8), max_size: each(300, 1_000, 5_000), budget: 1 << 60 }
+  (log_power, verdict) = each((0.4, Verdict.holds(claimed)), (0.6, :exceeded(none)))
+  samples = measure(plan, :growing, n => {
+    steps = 100.0 * F64(n).powi(power) * F64(max(n, 1)).ln().pow(log_power)
+    1 + (steps.to_int() else panic("it's small"))
+  }).samples
+
+  expect judge(claimed, samples) == verdict
+}
