@@ -6,8 +6,8 @@ pub module
 import big { Integer }
 
 part parts/sampling, parts/bounds, parts/amortized
-part parts/curves, parts/offsets, parts/polynomials, parts/exponentials, parts/leaps
-part parts/scores, parts/pace, parts/verdicts, parts/late_work, parts/checking
+part parts/checking, parts/verdicts, parts/curves, parts/polynomials, parts/leaps
+part parts/exponentials, parts/offsets, parts/scores, parts/pace, parts/late_work
 part parts/inputs, parts/worst
 part proofs/interpolation, proofs/means, proofs/turns
 

@@ -175,14 +175,6 @@ fn breaking_size(claimed: Growth, samples: [Sample]) -> Count {
   samples[first].size
 }
 
-fn rules_out(verdict: Verdict, claimed: Growth) -> Bool {
-  match verdict {
-    :exceeded(_) => true
-    :inconclusive(flatter, _) => not claimed.covers(flatter)
-    :holds(_) | :too_few_sizes => false
-  }
-}
-
 // A check that ended at this size, or at any later one, would have ruled the claim out. One that
 // ended just before it wouldn't have.
 spec fn is_breaking_size(size: Int, claimed: Growth, samples: [Sample]) -> Bool {

@@ -3,6 +3,11 @@
 
 part of growth
 
+// Counts that follow an exponential keep that claim, and exceed every other.
+fn judge_as_exponential(claimed: Growth) -> Verdict {
+  if claimed is :exponential { :holds(:exponential) } else { :exceeded(:exponential) }
+}
+
 fn is_exponential(points: [Point]) -> Bool {
   require can_fit(points)
 

@@ -4,27 +4,19 @@
 
 part of growth
 
-// Judges a claim without regard to any other. The sizes from a late start on may earn it a pass, or
-// save it from being ruled out.
-fn judge_alone(claimed: Growth, samples: [Sample]) -> Verdict {
-  spec overall = judge_overall(claimed, samples)
-
-  // Nothing else changes, so the claims on `judge_overall` cover all other verdicts.
-  claim result == overall
+// The sizes from a late start on may earn a claim a pass, or save it from being ruled out.
+fn allow_for_late_start(verdict: Verdict, claimed: Growth, samples: [Sample]) -> Verdict {
+  // Nothing else changes a verdict.
+  claim result == verdict
     or claimed.covers(:linear)
-      and overall is :exceeded(_) | :inconclusive(_, _)
+      and verdict is :exceeded(_) | :inconclusive(_, _)
       and late_start(samples) is some(start)
       and if result is :holds(closest) {
         exact_growth_from(start, samples) == closest and claimed.covers(closest)
       } else {
-        rules_out(overall, claimed) and is_undecided(result, claimed)
+        rules_out(verdict, claimed) and is_undecided(result, claimed)
       }
 
-  claim is_well_formed(result, claimed)
-  claim (result is :too_few_sizes) == not can_fit(plot(samples))
-  claim passes_polynomials(result, claimed, samples)
-
-  verdict = judge_overall(claimed, samples)
   if verdict is :holds(_) | :too_few_sizes { return verdict }
 
   // The counts before a late start are a straight line, which a flatter claim may not cover.
@@ -41,7 +33,7 @@ fn judge_alone(claimed: Growth, samples: [Sample]) -> Verdict {
 
   // What the work skipped before it started is a constant, which makes it seem to gain for a while.
   // Any gain is within the noise of erratic counts, so those aren't excused by that.
-  is_excused = not rules_out(judge_points(claimed, rest), claimed)
+  is_excused = not rules_out(judge_stretch(claimed, rest), claimed)
     or (is_gain_doubtful(claimed, rest) and not fit(claimed, rest).is_erratic)
 
   if is_excused { undecided(claimed) } else { verdict }

@@ -2,6 +2,39 @@
 
 part of growth
 
+// No curve fits across a cliff. So a claim is judged by the plotted samples that follow it, and is
+// broken unless they're enough to show that the counts have settled.
+fn judge_from_last_leap(claimed: Growth, samples: [Sample], plotted: [Point]) -> Verdict {
+  spec settled = points_from_last_cliff(claimed, samples, plotted)
+
+  // The claims on `judge_stretch` cover the verdict, unless the counts leap again.
+  claim if not can_fit(settled) {
+    result == :exceeded(none)
+  } else if judge_stretch(claimed, settled) is :holds(_) and leaps_again(claimed, samples) {
+    is_undecided(result, claimed)
+  } else {
+    result == judge_stretch(claimed, settled)
+  }
+
+  claim is_well_formed(result, claimed) and result is not :too_few_sizes
+  claim if claimed is :exponential and can_fit(plotted) { result is not :exceeded(_) }
+
+  cliff = last_cliff(claimed, samples) else 0
+  points = plotted.filter(point => point.size >= cliff)
+
+  // An exponential claim has no cliff, so it keeps every point. The proof is slow without this
+  // step.
+  prove if claimed is :exponential { identical(points, plotted) }
+  if not can_fit(points) { return :exceeded(none) }
+  verdict = judge_stretch(claimed, points)
+  if verdict is :holds(_) and leaps_again(claimed, samples) { undecided(claimed) } else { verdict }
+}
+
+spec fn points_from_last_cliff(claimed: Growth, samples: [Sample], plotted: [Point]) -> [Point] {
+  cliff = last_cliff(claimed, samples) else 0
+  plotted.filter(point => point.size >= cliff)
+}
+
 // A cliff is a size at which the counts' ratio to the claimed curve leaps to over five times its
 // highest so far, and stays there. That's how a fast path looks when it stops applying.
 fn last_cliff(claimed: Growth, samples: [Sample]) -> Count? {

@@ -6,6 +6,42 @@
 
 part of growth
 
+// Compares the curves on how far the counts rise, if that's clearer, or else on the counts.
+fn judge_without_setup(claimed: Growth, points: [Point]) -> Verdict {
+  require can_fit(points)
+
+  spec is_in_doubt = is_ruled_out_doubtfully(claimed, points)
+  spec compared = if is_in_doubt { points } else { clear_rises(points) else points }
+  spec scored = judge_by_closest_curve(claimed, compared)
+
+  // The claims on `judge_by_closest_curve` cover the verdict, except that doubt may withhold a
+  // pass.
+  claim if is_in_doubt
+      and scored is :holds(named)
+      and not (named == claimed and is_steady_between_jumps(claimed, points)) {
+    is_undecided(result, claimed)
+  } else {
+    result == scored
+  }
+
+  rises = clear_rises(points) else return judge_by_closest_curve(claimed, points)
+  by_rises = judge_by_closest_curve(claimed, rises)
+  if not (rules_out(by_rises, claimed) and is_gain_doubtful(claimed, points)) { return by_rises }
+
+  // Setup makes the counts themselves look flatter than the work, so a pass takes more than them.
+  by_counts = judge_by_closest_curve(claimed, points)
+  :holds(closest) = by_counts else return by_counts
+  if closest == claimed and is_steady_between_jumps(claimed, points) { return by_counts }
+  undecided(claimed)
+}
+
+spec fn is_ruled_out_doubtfully(claimed: Growth, points: [Point]) -> Bool {
+  6 <= points.size <= 1 << 48
+    and clear_rises(points) is some(rises)
+    and rules_out(judge_by_closest_curve(claimed, rises), claimed)
+    and is_gain_doubtful(claimed, points)
+}
+
 // Plots how far the counts rise from the first point, if that fits a curve much better than the
 // counts themselves.
 fn clear_rises(points: [Point]) -> List<Point>? {

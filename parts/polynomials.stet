@@ -3,6 +3,14 @@
 
 part of growth
 
+// The curve of the polynomial that the samples lie on, if the claim covers it.
+fn covered_polynomial(claimed: Growth, samples: [Sample]) -> Growth? {
+  require samples.size >= 4
+
+  exact = try exact_growth(samples)
+  if claimed.covers(exact) { exact } else { none }
+}
+
 // The curve of the highest term, if the samples all lie on a polynomial of degree 0 to 3 in which
 // that term is positive.
 fn exact_growth(samples: [Sample]) -> Growth? {

@@ -2,12 +2,17 @@
 
 part of growth
 
-fn compare_curves(claimed: Growth, points: [Point]) -> Verdict {
+// Scores every curve on the points, and measures the claim's pace.
+fn judge_by_closest_curve(claimed: Growth, points: [Point]) -> Verdict {
   require can_fit(points)
 
-  // All eight curves are scored, and the claims on `decide` cover the verdict.
-  claim result
-    == decide(claimed, fit_all(points), pace(claimed, points), recent_pace(claimed, points))
+  // All eight curves are scored, and the claims on `weigh_ties_and_pace` cover the verdict.
+  claim result == weigh_ties_and_pace(
+    claimed,
+    fit_all(points),
+    pace(claimed, points),
+    recent_pace(claimed, points),
+  )
 
   // A claim never passes if any steeper curve scores as well as the one that's named.
   claim if result is :holds(named) {
@@ -27,7 +32,8 @@ fn compare_curves(claimed: Growth, points: [Point]) -> Verdict {
     }
   }
 
-  // These steps tie the list that `decide` is given to the curves that the claims are about.
+  // These steps tie the list that `weigh_ties_and_pace` is given to the curves that the claims are
+  // about.
   fits = fit_all(points)
   spec closest = closest_fit(fits)
   prove closest == fit(closest.growth, points)
@@ -40,9 +46,10 @@ fn compare_curves(claimed: Growth, points: [Point]) -> Verdict {
     if is_closest(growth, points) { fit(growth, points).drift.abs() == closest.drift.abs() }
   }
 
-  verdict = decide(claimed, fits, pace(claimed, points), recent_pace(claimed, points))
+  verdict = weigh_ties_and_pace(claimed, fits, pace(claimed, points), recent_pace(claimed, points))
 
-  // A tie with any closest curve comes down to a tie with the one that `decide` picked.
+  // A tie with any closest curve comes down to a tie with the one that `weigh_ties_and_pace`
+  // picked.
   prove every other: Growth {
     if other != closest.growth and fits_as_well(fit(other, points), closest) {
       verdict is :inconclusive(_, _)
@@ -68,7 +75,7 @@ spec fn is_closest(growth: Growth, points: [Point]) -> Bool {
 // The closest curve isn't enough to go on. The counts may lie between the claim and the next curve,
 // as n^2 log n does, or a small quadratic term may only show at the largest sizes. So this also
 // takes their pace over all the points, and over the last few.
-fn decide(claimed: Growth, fits: [Fit], overall: Pace, lately: Pace) -> Verdict {
+fn weigh_ties_and_pace(claimed: Growth, fits: [Fit], overall: Pace, lately: Pace) -> Verdict {
   require fits.size >= 1
 
   spec best = closest_fit(fits)

@@ -1,4 +1,18 @@
-// Decides what the curves' scores say about a claimed growth rate.
+// Takes a growth claim from its samples to a verdict. The rules apply in this order.
+//
+// `judge_alone` applies these, without regard to any other claim:
+// 1. With too little to compare, there's no verdict (`can_fit`, in curves.stet).
+// 2. An exact polynomial that the claim covers passes (`covered_polynomial`, in polynomials.stet).
+// 3. Only the stretch of sizes from the last leap on is judged, and a second leap withholds a pass
+//    (`judge_from_last_leap`, in leaps.stet). On that stretch, `judge_stretch` applies these:
+//    a. An exponential keeps that claim alone (`judge_as_exponential`, in exponentials.stet).
+//    b. Otherwise any setup cost is taken off (`judge_without_setup`, in offsets.stet),
+//    c. and the closest curve, ties and pace decide (`judge_by_closest_curve`, in scores.stet).
+// 4. Work that starts late may save a claim (`allow_for_late_start`, in late_work.stet).
+//
+// Then `judge` and `growth_report` add one each:
+// 5. A claim passes if a stricter one does (`nearest_stricter_pass`).
+// 6. A size's missing runs can't rule a claim out (`hangs_on_missing_runs`, in checking.stet).
 
 part of growth
 
@@ -12,9 +26,7 @@ pub type Verdict =
   // The plan ended before there was enough to compare.
   | too_few_sizes
 
-// Judges a claim by samples whose sizes rise. A claim is an upper limit, so it also passes if a
-// stricter one does. That can happen because a leap past the stricter curve may not be one past
-// the looser, which is then fitted across it.
+// Judges a claim by samples whose sizes rise.
 fn judge(claimed: Growth, samples: [Sample]) -> Verdict {
   spec own = judge_alone(claimed, samples)
 
@@ -30,34 +42,22 @@ fn judge(claimed: Growth, samples: [Sample]) -> Verdict {
 
   verdict = judge_alone(claimed, samples)
   if verdict is :holds(_) | :too_few_sizes { return verdict }
-  for at in reverse 0..Int(claimed) {
-    invariant every tried: Growth {
-      if at <= Int(tried) and claimed.covers(tried) { judge_alone(tried, samples) is not :holds(_) }
-    }
-
-    if judge_alone(Growth.all[at], samples) is :holds(closest) { return :holds(closest) }
-  }
-
-  verdict
+  if nearest_stricter_pass(claimed, samples) is some(closest) { :holds(closest) } else { verdict }
 }
 
-// Judges a claim by all of the compared sizes, or by those from the last cliff on.
-fn judge_overall(claimed: Growth, samples: [Sample]) -> Verdict {
-  spec settled = points_from_last_cliff(claimed, samples)
-
+// Judges a claim without regard to any other.
+fn judge_alone(claimed: Growth, samples: [Sample]) -> Verdict {
   claim (result is :too_few_sizes) == not can_fit(plot(samples))
   claim is_well_formed(result, claimed)
   claim passes_polynomials(result, claimed, samples)
 
-  // On any other counts, the claims on `judge_points` cover the verdict, unless they leap again.
+  // On any other counts, the claims on these two rules cover the verdict.
   claim if can_fit(plot(samples)) and not covers_exactly(claimed, samples) {
-    if not can_fit(settled) {
-      result == :exceeded(none)
-    } else if judge_points(claimed, settled) is :holds(_) and leaps_again(claimed, samples) {
-      is_undecided(result, claimed)
-    } else {
-      result == judge_points(claimed, settled)
-    }
+    result == allow_for_late_start(
+      judge_from_last_leap(claimed, samples, plot(samples)),
+      claimed,
+      samples,
+    )
   }
 
   claim if claimed is :exponential { result is not :exceeded(_) }
@@ -66,21 +66,57 @@ fn judge_overall(claimed: Growth, samples: [Sample]) -> Verdict {
   if not can_fit(plotted) { return :too_few_sizes }
 
   // An exact match is the best fit, even if its lower terms make it look like a cliff.
-  if exact_growth(large_samples(samples)) is some(exact) and claimed.covers(exact) {
-    return :holds(exact)
+  if covered_polynomial(claimed, large_samples(samples)) is some(exact) { return :holds(exact) }
+
+  verdict = judge_from_last_leap(claimed, samples, plotted)
+  allow_for_late_start(verdict, claimed, samples)
+}
+
+// Judges a claim by a stretch of sizes, such as those from a leap or a late start on.
+fn judge_stretch(claimed: Growth, points: [Point]) -> Verdict {
+  require can_fit(points)
+
+  claim if is_exponential(points) {
+    (result is :holds(_)) == (claimed is :exponential)
+      and rules_out(result, claimed) == (claimed is not :exponential)
+  } else {
+    result == judge_without_setup(claimed, points)
   }
 
-  // No curve fits across a cliff. So the claim is judged by what follows it, and is broken unless
-  // that's enough to show that the counts have settled.
-  cliff = last_cliff(claimed, samples) else 0
-  points = plotted.filter(point => point.size >= cliff)
+  claim is_well_formed(result, claimed) and result is not :too_few_sizes
 
-  // An exponential claim has no cliff, so it keeps every point. The proof is slow without this
-  // step.
-  prove if claimed is :exponential { identical(points, plotted) }
-  if not can_fit(points) { return :exceeded(none) }
-  verdict = judge_points(claimed, points)
-  if verdict is :holds(_) and leaps_again(claimed, samples) { undecided(claimed) } else { verdict }
+  if is_exponential(points) { return judge_as_exponential(claimed) }
+  judge_without_setup(claimed, points)
+}
+
+// The closest curve of the nearest stricter claim that passes alone. One may pass though this claim
+// doesn't, because a leap past its curve may not be one past this, which is then fitted across it.
+fn nearest_stricter_pass(claimed: Growth, samples: [Sample]) -> Growth? {
+  claim (result is not none) == any stricter: Growth {
+    claimed.is_steeper_than(stricter) and judge_alone(stricter, samples) is :holds(_)
+  }
+
+  claim if result is some(closest) { claimed.covers(closest) }
+
+  for at in reverse 0..Int(claimed) {
+    invariant every tried: Growth {
+      if at <= Int(tried) and claimed.is_steeper_than(tried) {
+        judge_alone(tried, samples) is not :holds(_)
+      }
+    }
+
+    if judge_alone(Growth.all[at], samples) is :holds(closest) { return closest }
+  }
+
+  none
+}
+
+fn rules_out(verdict: Verdict, claimed: Growth) -> Bool {
+  match verdict {
+    :exceeded(_) => true
+    :inconclusive(flatter, _) => not claimed.covers(flatter)
+    :holds(_) | :too_few_sizes => false
+  }
 }
 
 // The verdict when the counts neither pass the claim nor rule it out.
@@ -124,61 +160,4 @@ spec fn covers_exactly(claimed: Growth, samples: [Sample]) -> Bool {
     and large_samples(samples).size >= 4
     and exact_growth(large_samples(samples)) is some(exact)
     and claimed.covers(exact)
-}
-
-spec fn points_from_last_cliff(claimed: Growth, samples: [Sample]) -> [Point] {
-  cliff = last_cliff(claimed, samples) else 0
-  plot(samples).filter(point => point.size >= cliff)
-}
-
-// Counts that follow an exponential keep that claim alone. Any others go by the curves' scores.
-fn judge_points(claimed: Growth, points: [Point]) -> Verdict {
-  require can_fit(points)
-
-  claim if is_exponential(points) {
-    (result is :holds(_)) == (claimed is :exponential)
-      and rules_out(result, claimed) == (claimed is not :exponential)
-  } else {
-    result == judge_by_scores(claimed, points)
-  }
-
-  claim is_well_formed(result, claimed) and result is not :too_few_sizes
-
-  if not is_exponential(points) { return judge_by_scores(claimed, points) }
-  if claimed is :exponential { :holds(:exponential) } else { :exceeded(:exponential) }
-}
-
-// Compares the curves on how far the counts rise, if that's clearer, or else on the counts.
-fn judge_by_scores(claimed: Growth, points: [Point]) -> Verdict {
-  require can_fit(points)
-
-  spec is_in_doubt = is_ruled_out_doubtfully(claimed, points)
-  spec compared = if is_in_doubt { points } else { clear_rises(points) else points }
-  spec scored = compare_curves(claimed, compared)
-
-  // The claims on `compare_curves` cover the verdict, except that doubt may withhold a pass.
-  claim if is_in_doubt
-      and scored is :holds(named)
-      and not (named == claimed and is_steady_between_jumps(claimed, points)) {
-    is_undecided(result, claimed)
-  } else {
-    result == scored
-  }
-
-  rises = clear_rises(points) else return compare_curves(claimed, points)
-  by_rises = compare_curves(claimed, rises)
-  if not (rules_out(by_rises, claimed) and is_gain_doubtful(claimed, points)) { return by_rises }
-
-  // Setup makes the counts themselves look flatter than the work, so a pass takes more than them.
-  by_counts = compare_curves(claimed, points)
-  :holds(closest) = by_counts else return by_counts
-  if closest == claimed and is_steady_between_jumps(claimed, points) { return by_counts }
-  undecided(claimed)
-}
-
-spec fn is_ruled_out_doubtfully(claimed: Growth, points: [Point]) -> Bool {
-  6 <= points.size <= 1 << 48
-    and clear_rises(points) is some(rises)
-    and rules_out(compare_curves(claimed, rises), claimed)
-    and is_gain_doubtful(claimed, points)
 }
