@@ -102,13 +102,13 @@ test "a leap to a larger constant factor passes once it has settled" {
   expect check(:linear, n => if n <= 5_000 { n } else { 20 * n }).verdict == :holds(:linear)
 }
 
-test "a leap that's been seen before isn't a cliff" {
+test "a jump that's been seen before isn't a leap" {
   // The costliest push, for an array that grows eightfold, which it has only just done.
   report = check(:linear, n => 1 << ((n.bit_width() - 1) / 3 * 3), Plan { max_size: 1 << 18 })
   expect report.verdict is :inconclusive(_, _)
 }
 
-test "a steep curve isn't taken for a cliff" {
+test "a steep curve isn't taken for a leap" {
   base = each(2, 3, 4)
   expect check(:linear, n => base.pow(n)).verdict == :exceeded(:exponential)
 }
@@ -124,7 +124,7 @@ test "a leap has to be to over five times the claimed curve" {
   }, plan)
 
   if extra == 0 {
-    expect last_cliff(claimed, report.samples) is none and report.breaks_at is none
+    expect last_lasting_leap(claimed, report.samples) is none and report.breaks_at is none
   } else {
     expect report.verdict == :exceeded(none) and report.breaks_at == plan.max_size
   }

@@ -178,6 +178,9 @@ fn log_ratios(growth: Growth, points: [Point]) -> List<F64> {
   })
 }
 
+// This is more than those logarithms can be off by, so it keeps rounding from parting equal ratios.
+const rounding_error = 1e-12
+
 // The logarithm of how far a curve rises between the setup's size and the point's. The count that
 // was taken off as setup holds some real work too, and n - 4 would look steeper than a plain n.
 fn log_rise(point: Point, curve: fn(F64) -> F64) -> F64 {

@@ -27,7 +27,7 @@ fn allow_for_late_start(verdict: Verdict, claimed: Growth, samples: [Sample]) ->
   }
 
   if not rules_out(verdict, claimed) { return verdict }
-  from = max(start, last_cliff(claimed, samples) else 0)
+  from = max(start, last_lasting_leap(claimed, samples) else 0)
   rest = plot(samples).filter(point => point.size >= from)
   if not can_fit(rest) { return verdict }
 
@@ -48,7 +48,7 @@ fn late_start(samples: [Sample]) -> Count? {
   early = counted.filter(sample => sample.size < start.size)
 
   // A steep line that starts from almost nothing is a leap, and the late work may be a second.
-  if not leaps(:linear, early).is_empty() { return none }
+  if not leaps(:any, :linear, early).is_empty() { return none }
   is_line =
     can_fit(early.map(sample => to_point(sample))) or (first.steps == 0 and second.steps == 0)
 

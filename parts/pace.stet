@@ -42,21 +42,6 @@ fn recent_pace(claimed: Growth, points: [Point]) -> Pace {
   if has_taken_off(claimed, points) { :pulls_away } else { pace(claimed, last_points(points)) }
 }
 
-// Whether the last count has gained as much as a cliff on all those up to half its size. It may
-// have done that in several steps, none of which was a cliff.
-fn has_taken_off(claimed: Growth, points: [Point]) -> Bool {
-  require can_fit(points)
-
-  claim if claimed is :exponential { not result }
-
-  if claimed is :exponential { return false }
-
-  ratios = log_ratios(claimed, points)
-  last = points.size - 1
-  earlier = ratios.first_items(points.count(point => point.size <= points[last].size / 2))
-  earlier.all(ratio => ratios[last] > ratio + cliff_factor.ln() + rounding_error)
-}
-
 // The points from a quarter of the largest size on, or more if those are too few.
 fn last_points(points: [Point]) -> [Point] {
   require points.size >= fewest_points

@@ -1,18 +1,3 @@
-// Whether counts at sizes 100, 150, 200, 201, 300 and 400 have taken off from a constant.
-fn takes_off(counts: [Count; 6]) -> Bool {
-  sizes = [100, 150, 200, 201, 300, 400]
-  points = List.filled_by(6, i => to_point(Sample { size: sizes[i], steps: counts[i] }))
-  has_taken_off(:constant, points)
-}
-
-test takes_off {
-  [10, 10, 10, 20, 30, 50] => false
-  [10, 10, 10, 20, 30, 51] => true
-  [10, 10, 11, 20, 30, 51] => false  // It's measured from every size up to half the last.
-  [11, 10, 10, 20, 30, 51] => false
-  [10, 10, 10, 20, 99, 50] => false  // Only the last count matters.
-}
-
 // The pace against a constant of counts that follow a power of log n, which is given in percent.
 // The sizes are huge, since such a curve bends at small ones, and its bend would count as noise.
 fn pace_of_log_power(percent: Int) -> Pace {

@@ -65,7 +65,7 @@ fn judge_alone(claimed: Growth, samples: [Sample]) -> Verdict {
   plotted = plot(samples)
   if not can_fit(plotted) { return :too_few_sizes }
 
-  // An exact match is the best fit, even if its lower terms make it look like a cliff.
+  // An exact match is the best fit, even if its lower terms make it look like a leap.
   if covered_polynomial(claimed, large_samples(samples)) is some(exact) { return :holds(exact) }
 
   verdict = judge_from_last_leap(claimed, samples, plotted)
