@@ -69,7 +69,7 @@ test "any counts get a verdict" (claimed: Growth, first_size: Count, costs: List
   var runs = 0
   report = check(claimed, _ => {
     runs += 1
-    if costs.is_empty() { 0 } else { costs[runs % costs.size] }
+    listed_cost(costs, runs)
   }, plan)
 
   expect report.samples.size == runs and runs < 500
@@ -161,8 +161,7 @@ type Factor = Int where 1 <= it <= 12
 
 test "counts that end at over five times the claimed curve never pass" (climb: [Factor; 3]) {
   (claimed, power) = each((Growth.constant, 0), (:linear, 1), (:quadratic, 2), (:cubic, 3))
-  var samples =
-    measure(Plan { max_size: 50_000, budget: 1 << 60 }, :growing, n => n.pow(power)).samples
+  var samples = sample_all(Plan { max_size: 50_000, budget: 1 << 60 }, n => n.pow(power))
 
   // Each of the last three counts gains a factor of its own on the one before.
   var gain = 1
@@ -174,21 +173,8 @@ test "counts that end at over five times the claimed curve never pass" (climb: [
   expect gain <= 5 or judge(claimed, samples) is not :holds(_)
 }
 
-// The cost of n pushes onto an array that's copied whenever it's full.
-fn pushes(n: Int, first_capacity: Int = 1, growth_percent: Int = 200) -> Int {
-  var steps = n, capacity = first_capacity
-  while capacity < n {
-    steps += capacity
-    capacity = max(capacity * growth_percent / 100, capacity + 1)
-  }
-
-  steps
-}
-
-expect [1, 2, 3, 4, 5].map(n => pushes(n)) == [1, 3, 6, 7, 12]
-
 test "an array that doubles is linear, even with a setup cost" {
-  report = check(:linear, n => 1_000 + pushes(n), Plan { first_size: 10, max_size: 100_000 })
+  report = check(:linear, n => 1_000 + push_total(n), Plan { first_size: 10, max_size: 100_000 })
   expect "{report}" == "O(n) holds at 46 sizes from 10 to 100000: the closest curve is O(n)"
 }
 
@@ -196,7 +182,7 @@ test "a setup cost doesn't get an array that doubles ruled out, on the usual pla
   setup = each(0, 1_000, 2_000, 5_000, 10_000, 100_000)
   first_size = each(1, 5, 8, 10, 16, 50, 64, 100)
   plan = Plan { first_size, max_size: each(1_000, 10_000, 100_000, 1 << 20) }
-  expect check(:linear, n => setup + pushes(n), plan).breaks_at is none
+  expect check(:linear, n => setup + push_total(n), plan).breaks_at is none
 }
 
 type FirstCapacity = Int where 1 <= it <= 16
@@ -211,7 +197,7 @@ test "no array that grows by a factor is ruled out as linear, whatever its setup
 ) {
   plan = Plan { first_size, max_size, budget: Int.max_value() }
   for growth_percent in [125, 150, 200, 300, 400] {
-    report = check(:linear, n => setup + pushes(n, first_capacity, growth_percent), plan)
+    report = check(:linear, n => setup + push_total(n, first_capacity, growth_percent), plan)
     expect report.breaks_at is none
   }
 }
@@ -223,7 +209,7 @@ test "a setup cost still doesn't hide a false claim on stepped counts" {
     == if setup == 1_000 { :inconclusive(:linear, :linearithmic) } else { :exceeded(:linearithmic) }
 
   for claimed in [Growth.constant, :logarithmic, :square_root] {
-    expect check(claimed, n => setup + pushes(n), plan).verdict is :exceeded(_)
+    expect check(claimed, n => setup + push_total(n), plan).verdict is :exceeded(_)
   }
 }
 
@@ -232,11 +218,11 @@ test "a gain that's in doubt doesn't pass just because setup flattens the counts
 
   // The counts themselves are closest to O(n), but they climb faster and faster between jumps.
   short = Plan { first_size: 34, max_size: 953 }
-  expect check(:linear, n => 379 + n * n.bit_width() + pushes(n), short).verdict == unclear
+  expect check(:linear, n => 379 + n * n.bit_width() + push_total(n), short).verdict == unclear
 
   // These climb steadily between jumps, but are too near their setup to show how the jumps grow.
   long = Plan { first_size: 10, max_size: 100_000 }
-  expect check(:linear, n => 100_000 + pushes(n), long).verdict == unclear
+  expect check(:linear, n => 100_000 + push_total(n), long).verdict == unclear
 }
 
 fn triples(n: Int) -> Int { n * (n - 1) * (n - 2) / 6 }
@@ -280,17 +266,17 @@ test "one step off a polynomial, the usual rules decide from that size on" {
 
 test "an array that doubles isn't ruled out as linear for starting with room to spare" {
   (room, max_size) = each((4_096, 1 << 20), (64, 1_000), (1_024, 100_000))
-  expect check(:linear, n => pushes(n, room), Plan { max_size }).breaks_at is none
+  expect check(:linear, n => push_total(n, room), Plan { max_size }).breaks_at is none
 }
 
 // The cost of n pushes onto an array that gets the same amount of room each time that it's full.
-fn creeping_pushes(n: Int, room: Int) -> Int {
+fn creeping_push_total(n: Int, room: Int) -> Int {
   copies = (n - 1) / room
   n + room * copies * (copies + 1) / 2
 }
 
 test "an array that grows by a fixed amount is ruled out as linear, and so is a logarithm" {
-  expect check(:linear, n => creeping_pushes(n, 4_096)).breaks_at is not none
+  expect check(:linear, n => creeping_push_total(n, 4_096)).breaks_at is not none
   expect check(:linear, n => n * n.bit_width()).breaks_at == 19
 }
 
@@ -319,7 +305,7 @@ test "no linear code is ruled out because some of its work starts late" (
 ) {
   plan = Plan { max_size: room * reach, budget: Int.max_value() }
   for growth_percent in [150, 200, 300, 400] {
-    report = check(:linear, n => setup + steps_each * n + pushes(n, room, growth_percent), plan)
+    report = check(:linear, n => setup + steps_each * n + push_total(n, room, growth_percent), plan)
     expect report.breaks_at is none
   }
 
@@ -333,7 +319,7 @@ test "no quadratic code escapes because its work starts late" (
   setup: u8,
 ) {
   plan = Plan { max_size: room * reach, budget: Int.max_value() }
-  expect check(:linear, n => setup + creeping_pushes(n, room), plan).breaks_at is not none
+  expect check(:linear, n => setup + creeping_push_total(n, room), plan).breaks_at is not none
   expect check(:linear, n => setup + windows(n, room).pow(2), plan).breaks_at is not none
 }
 
@@ -413,14 +399,10 @@ test "an exponential isn't cubic, even with a small base or on a small plan" {
   expect check(claimed, n => branching_calls(n, 2, 3), Plan { max_size: 24 }).verdict == verdict
 }
 
-fn orderings(n: Int) -> Int {
-  if n <= 1 { 1 } else { n * orderings(n - 1) }
-}
-
 test "a factorial is ruled out as cubic, and passes as exponential, on the largest budget" {
   plan = Plan { max_size: 20, budget: Int.max_value() }
-  expect check(:cubic, orderings, plan).breaks_at is not none
-  expect check(:exponential, orderings, plan).holds()
+  expect check(:cubic, factorial, plan).breaks_at is not none
+  expect check(:exponential, factorial, plan).holds()
 }
 
 test "a cubic with a lower term isn't taken for an exponential" {
@@ -457,43 +439,31 @@ test "work that starts just before a sample leaps once, though it takes two stri
   expect report.verdict == :holds(:square_root)
 }
 
-// Checks code whose first run at each size costs more than its others, as with a cold cache.
-fn check_cold(
-  claimed: Growth,
-  plan: Plan,
-  cold: fn(Int) -> Int,
-  warm: fn(Int) -> Int,
-) -> (GrowthReport, List<Sample>) {
-  var runs = List<Sample>()
-  report = check(claimed, n => {
-    steps = if runs.last()?.size == n { warm(n) } else { cold(n) }
-    runs.push(Sample { size: n, steps })
-    steps
-  }, plan)
-
-  (report, runs)
-}
-
 const ten_runs = Plan { runs_per_size: 10 }
 
+// The first run at each size costs more than the others, as with a cold cache.
 test "one cold run at the last size doesn't rule out a true claim" {
-  (report, runs) = check_cold(:linear, ten_runs, n => 91 * n, n => n)
-  expect runs.size == 461 and report.samples.size == 47
+  var script = Script {}
+  report = check(:linear, n => script.run(n, [91 * n, n]), ten_runs)
+  expect script.sizes.size == 461 and report.samples.size == 47
   expect report.samples.last() == Sample { size: 22_425, steps: 2_040_675 }
   expect report.verdict == :inconclusive(:linear, :linearithmic) and report.breaks_at is none
 
+  script = Script {}
   ample = Plan { ..ten_runs, max_size: 22_425, budget: 100_000_000 }
-  expect check_cold(:linear, ample, n => 91 * n, n => n).0.holds()
+  expect check(:linear, n => script.run(n, [91 * n, n]), ample).holds()
 }
 
 test "one run rules a claim out if its missing runs couldn't have saved it" {
-  (report, runs) = check_cold(:linear, ten_runs, n => if n <= 10_000 { n } else { n * n }, n => n)
-  expect runs.count(run => run.size == 11_486) == 1 and report.breaks_at == 11_486
+  var script = Script {}
+  report = check(:linear, n => script.run(n, [if n <= 10_000 { n } else { n * n }, n]), ten_runs)
+  expect script.runs_at(11_486) == 1 and report.breaks_at == 11_486
 }
 
 test "a size that lacks some runs changes nothing if it agrees with the rest" {
-  (report, runs) = check_cold(:linear, ten_runs, n => n * n, n => n * n)
-  expect runs.count(run => run.size == 639) == 7 and report.breaks_at == 7
+  var script = Script {}
+  report = check(:linear, n => script.run(n, [n * n]), ten_runs)
+  expect script.runs_at(639) == 7 and report.breaks_at == 7
   expect check(:quadratic, n => n * n, ten_runs).holds()
 }
 
@@ -503,8 +473,9 @@ test "a size that lacks some runs may count toward a pass" {
     (42, 12, "O(n) can't be judged at just 6 sizes from 1 to 6: raise the budget or max_size"),
   )
 
-  (report, runs) = check_cold(:linear, Plan { budget, runs_per_size: 2 }, n => n, n => n)
-  expect runs.size == run_count and "{report}" == text
+  var script = Script {}
+  report = check(:linear, n => script.run(n, [n]), Plan { budget, runs_per_size: 2 })
+  expect script.sizes.size == run_count and "{report}" == text
 }
 
 test "one run out of two has to leap over tenfold to rule a claim out" {
@@ -517,27 +488,30 @@ test "one run out of two has to leap over tenfold to rule a claim out" {
   )
 
   plan = Plan { budget: 1_100, runs_per_size: 2 }
-  (report, runs) = check_cold(:linear, plan, n => if n <= 100 { n } else { factor * n }, n => n)
-  expect runs.size == 45 and runs.count(run => run.size == 113) == 1
+  var script = Script {}
+  report = check(:linear, n => script.run(n, [if n <= 100 { n } else { factor * n }]), plan)
+  expect script.sizes.size == 45 and script.runs_at(113) == 1
   expect "{report}" == text
 }
 
-type SomeRuns = Int where 2 <= it <= 20
-
 test "a size that lacks runs only rules a claim out if no counts for them could save it" (
-  runs_per_size: SomeRuns,
+  warm_runs: ManyRuns,
   coldness: u8,
   turn: u16,
   thousands: u16,
 ) {
-  plan = Plan { runs_per_size, budget: 1_000 * (Int(thousands) + 1) }
-  (report, runs) =
-    check_cold(:linear, plan, n => n * (1 + if n <= turn { Int(coldness) } else { n }), n => n)
+  plan = Plan { runs_per_size: 1 + warm_runs, budget: 1_000 * (Int(thousands) + 1) }
+  var script = Script {}, runs = List<Sample>()
+  report = check(:linear, n => {
+    steps = script.run(n, [n * (1 + if n <= turn { Int(coldness) } else { n }), n])
+    runs.push(Sample { size: n, steps })
+    steps
+  }, plan)
 
   [.., last] = report.samples else panic("there's always a run")
   others = report.samples[..report.samples.size - 1]
   total = runs.filter(run => run.size == last.size).sum(run => run.steps)
-  cheapest = others + [Sample { size: last.size, steps: total.ceil_div(runs_per_size) }]
+  cheapest = others + [Sample { size: last.size, steps: total.ceil_div(plan.runs_per_size) }]
 
   is_out = rules_out(judge(:linear, report.samples), :linear)
   is_out_anyway =
@@ -577,7 +551,7 @@ test "counts that pass a claim pass every looser one" (
   turn: u8,
   factor: u8,
   extra: u16,
-  runs_per_size: Factor,
+  runs_per_size: ManyRuns,
 ) {
   plan = Plan { max_size: Int(extra) + 1, runs_per_size }
   passed = passed_claims(n => {

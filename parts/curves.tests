@@ -1,8 +1,8 @@
-fn points_of(run: fn(Int) -> Int) -> List<Point> { plot(measure(Plan {}, :growing, run).samples) }
+fn points_of(run: fn(Int) -> Int) -> List<Point> { plot(sample_all(Plan {}, run)) }
 
 test "drift is the power of n that the curve is missing" {
   // The count at size 0 is 0, so nothing is taken off as setup.
-  points = plot(measure(Plan { first_size: 0 }, :growing, n => 7 * n * n).samples)
+  points = plot(sample_all(Plan { first_size: 0 }, n => 7 * n * n))
   expect (fit(:linear, points).drift - 10_000).abs() < 10
   expect fit(:quadratic, points).drift.abs() < 10
   expect (fit(:cubic, points).drift + 10_000).abs() < 10
@@ -45,7 +45,7 @@ test "a curve still fits exactly when the setup's count holds some real work" {
   (growth, power) = each((Growth.linear, 1), (:quadratic, 2), (:cubic, 3))
   plan = Plan { first_size: each(0..=4), max_size: 50 }
   setup = each(0, 1_000)
-  score = fit(growth, plot(measure(plan, :growing, n => setup + 7 * n.pow(power)).samples))
+  score = fit(growth, plot(sample_all(plan, n => setup + 7 * n.pow(power))))
   expect (score.drift, score.noise) == (0, 0)
 }
 

@@ -1,7 +1,7 @@
 import random
 
 fn seems_exponential(plan: Plan, run: fn(Int) -> Int) -> Bool {
-  is_exponential(plot(measure(plan, :growing, run).samples))
+  is_exponential(plot(sample_all(plan, run)))
 }
 
 fn grown(scale: F64, base: F64, n: Int) -> Int {

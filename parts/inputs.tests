@@ -1,6 +1,3 @@
-// Inputs whose values are their own names.
-fn named(names: [Str]) -> List<Input<Text>> { names.map(name => Input<Text> { name, value: name }) }
-
 // Lists the runs that were made, as in "a1 b1 a2".
 fn runs_of(names: [Str], plan: Plan, cost: fn(Str, Int) -> Int, bound: Bound? = none) -> Text {
   var runs = List<Text>()
@@ -106,19 +103,14 @@ fn model_runs(
 
 fn model_mean(counts: [Int]) -> Int { counts.sum().ceil_div(counts.size) }
 
-// The counts come from a short list, so they tie, soar and are often 0.
-fn listed_cost(costs: [u8], n: Int, repeat: Int) -> Int {
-  if costs.is_empty() { 0 } else { costs[(n + repeat) % costs.size] }
-}
-
-type Repeats = Int where 1 <= it <= 4
+type SmallCount = Count where it <= 255
 
 test "the runs and the samples agree with a plain model" (
-  costs: List<List<u8>>,
+  costs: List<List<SmallCount>>,
   first: u8,
   span: u8,
   budget: u16,
-  runs_per_size: Repeats,
+  runs_per_size: FewRuns,
   limit: u8?,
   spacing: Spacing,
 ) {
@@ -135,23 +127,23 @@ test "the runs and the samples agree with a plain model" (
   // An input gets the sizes that one run at each would, if that counted the mean.
   unlimited = Plan { ..plan, budget: Int.max_value(), runs_per_size: 1 }
   alone = costs.map(own => {
-    measure(
+    sample_all(
       unlimited,
+      n => model_mean(List.filled_by(runs_per_size, repeat => listed_cost(own, n + repeat))),
       spacing,
-      n => model_mean(List.filled_by(runs_per_size, repeat => listed_cost(own, n, repeat))),
-    ).samples
+    )
   })
 
   var runs = List<(Int, Int, Int)>(), made = List.filled(costs.size, 0)
   inputs = List.filled_by(costs.size, i => Input { name: "{i}", value: i })
   measured = measure_inputs(inputs, plan, spacing, (i, n) => {
-    steps = listed_cost(costs[i], n, made[i] % runs_per_size)
+    steps = listed_cost(costs[i], n + made[i] % runs_per_size)
     runs.push((i, n, steps))
     made[i] += 1
     steps
   }, bound)
 
-  expect runs == model_runs(alone, plan, bound, (i, n, repeat) => listed_cost(costs[i], n, repeat))
+  expect runs == model_runs(alone, plan, bound, (i, n, repeat) => listed_cost(costs[i], n + repeat))
   for i, own in measured {
     own_runs = runs.filter(run => run.0 == i)
     expect own.samples == own_runs.chunks_by(run => run.1).map(at_size => {
@@ -161,11 +153,11 @@ test "the runs and the samples agree with a plain model" (
 }
 
 test "one input gets the same runs as its function alone, though its counts vary at a size" (
-  costs: List<u8>,
+  costs: List<SmallCount>,
   first: u8,
   span: u8,
   budget: u16,
-  runs_per_size: Repeats,
+  runs_per_size: FewRuns,
   limit: u8?,
   spacing: Spacing,
 ) {
@@ -180,12 +172,12 @@ test "one input gets the same runs as its function alone, though its counts vary
   var sizes = List<Int>(), sizes_alone = List<Int>()
   measured = measure_inputs(named(["only"]), plan, spacing, (_, n) => {
     sizes.push(n)
-    listed_cost(costs, n, sizes.size)
+    listed_cost(costs, n + sizes.size)
   }, bound)
 
   alone = measure(plan, spacing, n => {
     sizes_alone.push(n)
-    listed_cost(costs, n, sizes_alone.size)
+    listed_cost(costs, n + sizes_alone.size)
   }, bound)
 
   expect sizes == sizes_alone and measured == [alone]

@@ -18,10 +18,10 @@ test "the gain that's allowed is the same wherever the plan starts" {
   (claimed, power) = each((Growth.quadratic, 2), (:cubic, 3))
   plan = Plan { first_size: each(0..=8), max_size: each(300, 1_000, 5_000), budget: 1 << 60 }
   (log_power, verdict) = each((0.4, Verdict.holds(claimed)), (0.6, :exceeded(none)))
-  samples = measure(plan, :growing, n => {
+  samples = sample_all(plan, n => {
     steps = 100.0 * F64(n).powi(power) * F64(max(n, 1)).ln().pow(log_power)
     1 + (steps.to_int() else panic("it's small"))
-  }).samples
+  })
 
   expect judge(claimed, samples) == verdict
 }

@@ -14,7 +14,7 @@ fn sum_of_choices(multiples: [Int], n: Int) -> Int {
 
 // Counts at the sizes that a plan tries, with as much setup as keeps them above zero.
 fn polynomial_counts(multiples: [Int], plan: Plan) -> List<Sample> {
-  sizes = measure(plan, :growing, _ => 1).samples.map(sample => sample.size)
+  sizes = sample_all(plan, _ => 1).map(sample => sample.size)
   lowest = sizes.map(size => sum_of_choices(multiples, size)).min() else panic("a plan has sizes")
   sizes.map(size => Sample { size, steps: max(1 - lowest, 0) + sum_of_choices(multiples, size) })
 }

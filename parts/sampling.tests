@@ -1,10 +1,6 @@
 import sim
 import tasks
 
-fn sample_all(plan: Plan, run: fn(Int) -> Int) -> List<Sample> {
-  measure(plan, :growing, run).samples
-}
-
 test "sizes grow from the plan's first to its largest" {
   sizes = sample_all(Plan { max_size: 50 }, n => n).map(sample => sample.size)
   expect sizes == [1, 2, 3, 4, 5, 6, 7, 8, 10, 12, 14, 16, 19, 22, 25, 30, 35, 42, 50]
@@ -53,8 +49,6 @@ test "a negative count is refused" {
     == "the run at size 3 counted -1 steps, which is below zero"
 }
 
-data Broken { size: Int }
-
 test "the user's own failure passes through" {
   expect measure(Plan {}, :growing, size => if size < 5 {
     1
@@ -81,18 +75,6 @@ test "counts that dip and recover aren't soaring" {
   expect dipping.map(sample => sample.size)
     == sample_all(Plan {}, _ => 1).map(sample => sample.size)
 }
-
-// Stands for code with random counts. It keeps the size of each run that it's asked for.
-type Script { sizes: List<Int> = [] }
-
-// The runs at a size get the costs in order.
-fn Script.run(edit self, size: Int, costs: [Int]) -> Int {
-  earlier = @sizes.count(other => other == size)
-  @sizes.push(size)
-  costs[earlier]
-}
-
-fn steps_of(samples: [Sample]) -> List<Int> { samples.map(sample => sample.steps) }
 
 test "a size has its runs before the next, and its sample is their mean, rounded up" {
   var script = Script {}

@@ -1,7 +1,7 @@
 import random
 
 fn verdict_on(claimed: Growth, run: fn(Int) -> Int) -> Verdict {
-  judge(claimed, measure(Plan {}, :growing, run).samples)
+  judge(claimed, sample_all(Plan {}, run))
 }
 
 fn lg(n: Int) -> Int { n.bit_width() }
@@ -33,8 +33,7 @@ test "a small plan never rules out a true claim, and from size 10 on never passe
   actual = each(Growth.all)
   for first_size in 0..=5 {
     for max_size in [7, 10, 16, 25, 40, 64, 100, 300, 900] {
-      samples =
-        measure(Plan { first_size, max_size }, :growing, n => typical_count(actual, n)).samples
+      samples = sample_all(Plan { first_size, max_size }, n => typical_count(actual, n))
       for claimed in Growth.all {
         verdict = judge(claimed, samples)
         if claimed.covers(actual) {
@@ -127,10 +126,6 @@ test "a factorial is taken for an exponential, however far it goes" {
     == if claimed is :exponential { :holds(:exponential) } else { :exceeded(:exponential) }
 }
 
-fn factorial(n: Int) -> Int {
-  if n <= 1 { 1 } else { n * factorial(n - 1) }
-}
-
 // Exact counts on a curve, scaled up so that rounding doesn't show.
 fn smooth_count(growth: Growth, size: Int) -> Int {
   n = F64(size)
@@ -160,11 +155,7 @@ test "a constant in the counts doesn't change their curve" (
   // that's added to the curve may be above or below zero.
   offset = setup - smooth_count(actual, starts_at)
   plan = Plan { first_size, max_size: each(64, 1_000), budget: 1 << 60 }
-  samples = measure(plan, :growing, n => if n < starts_at {
-    0
-  } else {
-    offset + smooth_count(actual, n)
-  }).samples
+  samples = sample_all(plan, n => if n < starts_at { 0 } else { offset + smooth_count(actual, n) })
 
   for claimed in Growth.all {
     verdict = judge(claimed, samples)

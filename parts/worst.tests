@@ -140,9 +140,6 @@ test "level inputs are compared at the largest size that all of them share" {
   expect find_worst([:inconclusive, :inconclusive, :inconclusive, :holds(:linear)], measured) == 1
 }
 
-// Runs that count nothing never spend the budget, so a plan could ask for 2^63 of them.
-type FewRuns = Int where 1 <= it <= 4
-
 test "one input gets the same runs and report as its function alone" (
   claimed: Growth,
   drawn: Plan,
@@ -150,25 +147,23 @@ test "one input gets the same runs and report as its function alone" (
   costs: List<Count>,
 ) {
   plan = Plan { ..drawn, runs_per_size: runs }
-  report =
-    check_inputs(claimed, [Input { name: "only", value: costs }], (own, n) => cycled(own, n), plan)
-  alone = check(claimed, n => cycled(costs, n), plan)
+  report = check_inputs(
+    claimed,
+    [Input { name: "only", value: costs }],
+    (own, n) => listed_cost(own, n),
+    plan,
+  )
+  alone = check(claimed, n => listed_cost(costs, n), plan)
   expect report.worst().report == alone and report.holds() == alone.holds()
   expect "{report}" == "only: {alone}"
 }
 
-fn cycled(costs: [Count], n: Int) -> Int {
-  if costs.is_empty() { n } else { costs[n % costs.size] }
-}
-
-data Crashed { size: Int }
-
 fn crash_at(n: Int, size: Int) -> Int {
-  if n < size { n } else { fail Crashed { size } }
+  if n < size { n } else { fail Broken { size } }
 }
 
 test "an input's own failure passes through, and nothing more is run" {
-  inputs: List<Input<fn(Int) -> Int fails Crashed>> = [
+  inputs: List<Input<fn(Int) -> Int fails Broken>> = [
     Input { name: "sound", value: square },
     Input { name: "fragile", value: crash_at(_, 2) },
   ]
@@ -177,7 +172,7 @@ test "an input's own failure passes through, and nothing more is run" {
   expect check_inputs(:linear, inputs, (cost, n) => {
     sizes.push(n)
     cost(n)
-  }) fails Crashed { size: 2 }
+  }) fails Broken { size: 2 }
 
   expect sizes == [1, 1, 2, 2]
 }
@@ -245,28 +240,26 @@ test "one input gets the same runs and report on a bound as its function alone" 
   }
 
   inputs = [Input { name: "only", value: costs }]
-  report = check_bound_on_inputs(bound, inputs, (own, n) => cycled(own, n), plan, spacing)
-  alone = check_bound(bound, n => cycled(costs, n), plan, spacing)
+  report = check_bound_on_inputs(bound, inputs, (own, n) => listed_cost(own, n), plan, spacing)
+  alone = check_bound(bound, n => listed_cost(costs, n), plan, spacing)
   expect report.worst().report?.samples == alone.samples and report.holds() == alone.holds()
   expect "{report}" == "only: {alone}"
 }
 
 test "the worst of inputs that were run twice at each size has the highest mean" {
   // The first input has the highest run and the highest last run, but its mean is 10.
-  inputs = [Input { name: "a", value: [1, 19] }, Input { name: "b", value: [11, 11] }]
-  var runs = 0
+  var script = Script {}
   report = check_bound_on_inputs(
     Bound { constant: 20 },
-    inputs,
-    (costs, _) => {
-      runs += 1
-      costs[(runs - 1) % 2]
+    named(["a", "b"]),
+    (name, n) => {
+      if name == "a" { script.run(n, [1, 19]) } else { 11 }
     },
     Plan { max_size: 3, runs_per_size: 2 },
   )
 
   expect report.holds() and report.worst().name == "b"
-  expect report.inputs.flat_map(each => each.report?.samples else []).map(sample => sample.steps)
+  expect steps_of(report.inputs.flat_map(each => each.report?.samples else []))
     == [10, 10, 10, 11, 11, 11]
 }
 
@@ -295,17 +288,11 @@ test "an input's one unlucky run violates a bound, and nothing more is run" {
 }
 
 test "an input's one cold run doesn't rule out a true claim" {
-  inputs = [Input { name: "warm", value: 1 }, Input { name: "cold", value: 91 }]
-  var latest = (0, 0)
-  report = check_inputs(
-    :linear,
-    inputs,
-    (cold, n) => {
-      is_first = replace(edit latest, (cold, n)) != (cold, n)
-      if is_first { cold * n } else { n }
-    },
-    Plan { runs_per_size: 10, max_size: 100_000, budget: 15_500_000 },
-  )
+  plan = Plan { runs_per_size: 10, max_size: 100_000, budget: 15_500_000 }
+  var script = Script {}
+  report = check_inputs(:linear, named(["warm", "cold"]), (name, n) => {
+    if name == "warm" { n } else { script.run(n, [91 * n, n]) }
+  }, plan)
 
   expect report.inputs[0].report?.holds() == true and report.worst().name == "cold"
   expect report.worst().report?.samples.last() == Sample { size: 22_425, steps: 2_040_675 }
