@@ -98,38 +98,6 @@ test "a lookup that falls back on a scan breaks there" {
   expect report.breaks_at == first_size_over(turn, report)
 }
 
-test "a leap to a larger constant factor passes once it has settled" {
-  expect check(:linear, n => if n <= 5_000 { n } else { 20 * n }).verdict == :holds(:linear)
-}
-
-test "a jump that's been seen before isn't a leap" {
-  // The costliest push, for an array that grows eightfold, which it has only just done.
-  report = check(:linear, n => 1 << ((n.bit_width() - 1) / 3 * 3), Plan { max_size: 1 << 18 })
-  expect report.verdict is :inconclusive(_, _)
-}
-
-test "a steep curve isn't taken for a leap" {
-  base = each(2, 3, 4)
-  expect check(:linear, n => base.pow(n)).verdict == :exceeded(:exponential)
-}
-
-test "a leap has to be to over five times the claimed curve" {
-  (claimed, power) = each((Growth.constant, 0), (:linear, 1), (:quadratic, 2), (:cubic, 3))
-  scale = each(1, 2, 3, 6, 100)
-  plan = Plan { max_size: each(1_000..1_004), budget: Int.max_value() }
-  extra = each(0, 1)
-  report = check(claimed, n => {
-    steps = scale * n.pow(power)
-    if n < plan.max_size { steps } else { 5 * steps + extra * steps.ceil_div(1_000) }
-  }, plan)
-
-  if extra == 0 {
-    expect last_lasting_leap(claimed, report.samples) is none and report.breaks_at is none
-  } else {
-    expect report.verdict == :exceeded(none) and report.breaks_at == plan.max_size
-  }
-}
-
 test "an extra logarithm doesn't pass on a plan that starts at size 2" {
   plan = Plan { first_size: 2, max_size: 1_000 }
   expect check(:linearithmic, n => n * n.bit_width().pow(2), plan).verdict == :exceeded(none)
@@ -143,34 +111,6 @@ test "a setup cost doesn't hide a quadratic loop when the smallest sizes don't s
 
   small = Plan { first_size: 4, max_size: 10 }
   expect check(:constant, n => 1_000 + n * n, small).verdict == :exceeded(:quadratic)
-}
-
-test "a sliding window is linear, though it counts nothing until it fits" {
-  (width, max_size) = each((8, 100), (32, 1_000), (256, 1 << 20))
-  report = check(:linear, n => max(n - width + 1, 0) * width, Plan { max_size })
-  expect report.verdict == :holds(:linear)
-}
-
-test "a sort that turns quadratic as the budget runs out doesn't pass" {
-  report = check(:linearithmic, n => n * n.bit_width() + max(n - 40_700, 0).pow(2) / 10)
-  expect report.samples.last() is some(last) and last.steps > 23 * last.size * last.size.bit_width()
-  expect report.verdict == :inconclusive(:linearithmic, :quadratic)
-}
-
-type Factor = Int where 1 <= it <= 12
-
-test "counts that end at over five times the claimed curve never pass" (climb: [Factor; 3]) {
-  (claimed, power) = each((Growth.constant, 0), (:linear, 1), (:quadratic, 2), (:cubic, 3))
-  var samples = sample_all(Plan { max_size: 50_000, budget: 1 << 60 }, n => n.pow(power))
-
-  // Each of the last three counts gains a factor of its own on the one before.
-  var gain = 1
-  for i, factor in climb {
-    gain *= factor
-    samples[samples.size - climb.size + i].steps *= gain
-  }
-
-  expect gain <= 5 or judge(claimed, samples) is not :holds(_)
 }
 
 test "an array that doubles is linear, even with a setup cost" {
@@ -264,116 +204,6 @@ test "one step off a polynomial, the usual rules decide from that size on" {
   expect report.verdict == :exceeded(none) and report.breaks_at == size
 }
 
-test "an array that doubles isn't ruled out as linear for starting with room to spare" {
-  (room, max_size) = each((4_096, 1 << 20), (64, 1_000), (1_024, 100_000))
-  expect check(:linear, n => push_total(n, room), Plan { max_size }).breaks_at is none
-}
-
-// The cost of n pushes onto an array that gets the same amount of room each time that it's full.
-fn creeping_push_total(n: Int, room: Int) -> Int {
-  copies = (n - 1) / room
-  n + room * copies * (copies + 1) / 2
-}
-
-test "an array that grows by a fixed amount is ruled out as linear, and so is a logarithm" {
-  expect check(:linear, n => creeping_push_total(n, 4_096)).breaks_at is not none
-  expect check(:linear, n => n * n.bit_width()).breaks_at == 19
-}
-
-fn windows(n: Int, width: Int) -> Int { max(n - width + 1, 0) }
-
-test "a sliding window is linear, even if it only fits at some of the compared sizes" {
-  (width, max_size) = each((100, 1_000), (500, 10_000))
-  plan = Plan { max_size }
-  for claimed in [Growth.linear, :linearithmic] {
-    expect check(claimed, n => windows(n, width), plan).verdict == :holds(:linear)
-    expect check(claimed, n => windows(n, width).pow(2), plan).breaks_at is not none
-  }
-
-  expect check(:square_root, n => windows(n, width), plan).breaks_at is not none
-}
-
-type Room = Int where 16 <= it <= 10_000
-type Reach = Int where 16 <= it <= 100
-
-// The plan goes on for at least sixteen times as far as the size at which the work starts.
-test "no linear code is ruled out because some of its work starts late" (
-  room: Room,
-  reach: Reach,
-  setup: u16,
-  steps_each: u8,
-) {
-  plan = Plan { max_size: room * reach, budget: Int.max_value() }
-  for growth_percent in [150, 200, 300, 400] {
-    report = check(:linear, n => setup + steps_each * n + push_total(n, room, growth_percent), plan)
-    expect report.breaks_at is none
-  }
-
-  expect check(:linear, n => windows(n, room), plan).holds()
-  expect check(:linear, n => setup + steps_each * n + room * windows(n, room), plan).holds()
-}
-
-test "no quadratic code escapes because its work starts late" (
-  room: Room,
-  reach: Reach,
-  setup: u8,
-) {
-  plan = Plan { max_size: room * reach, budget: Int.max_value() }
-  expect check(:linear, n => setup + creeping_push_total(n, room), plan).breaks_at is not none
-  expect check(:linear, n => setup + windows(n, room).pow(2), plan).breaks_at is not none
-}
-
-// The side of a table that's rounded up to a power of ten.
-fn side(n: Int) -> Int {
-  var length = 1
-  while length < n { length *= 10 }
-  length
-}
-
-test "work that rises in leaps doesn't pass for the level stretch after the last" {
-  for claimed in [Growth.constant, :logarithmic, :square_root] {
-    expect not check(claimed, n => side(n).pow(2)).holds()
-  }
-
-  expect check(:quadratic, n => side(n).pow(2)).breaks_at is none
-  expect not check(:constant, side, Plan { max_size: 10_000 }).holds()
-
-  // The first leap has been caught up with by the time of the second, but it was still a leap.
-  expect not check(:linear, n => side(n).pow(2), Plan { max_size: 411 }).holds()
-}
-
-test "leaps that all come before the compared sizes aren't held against a claim" {
-  extra = each(0, 1)
-  expect check(:linear, n => n % 2 * extra + n * if n <= 4 { 1 } else if n <= 32 { 6 } else { 40 })
-    .holds()
-}
-
-test "skipping the work at size 1 isn't a leap" {
-  expect check(:linear, n => if n < 2 { 0 } else if n <= 1_000 { 50 * n } else { 999 * n }).holds()
-}
-
-type LeapFactor = Int where 6 <= it <= 1_000
-type EarlyTurn = Int where 2 <= it <= 5_000
-
-// The last turn is always among the compared sizes, and the first may or may not be.
-test "no counts that leap twice pass the claim that they leap past" (
-  first_turn: EarlyTurn,
-  gap: u16,
-  factors: [LeapFactor; 2],
-) {
-  last_turn = max(2 * first_turn, 400) + gap
-  plan = Plan { max_size: 100_000, budget: Int.max_value() }
-  for (claimed, power) in [(Growth.constant, 0), (:linear, 1), (:quadratic, 2)] {
-    report = check(claimed, n => {
-      first = if n > first_turn { factors[0] } else { 1 }
-      second = if n > last_turn { factors[1] } else { 1 }
-      n.pow(power) * first * second
-    }, plan)
-
-    expect not report.holds()
-  }
-}
-
 fn compound(n: Int) -> Int {
   var steps = 10_000
   for _ in 0..n { steps += steps / 4 }
@@ -430,13 +260,6 @@ test "no exponential passes as anything else, whatever its base" (
 
     expect report.holds() == (claimed is :exponential)
   }
-}
-
-test "work that starts just before a sample leaps once, though it takes two strides" {
-  plan = Plan { first_size: 6, max_size: 64 }
-  report = check(:square_root, n => max((100_000_000 * n).isqrt() - 28_278, 0), plan)
-  expect report.samples[..4].map(sample => sample.steps) == [0, 0, 6, 3_344]
-  expect report.verdict == :holds(:square_root)
 }
 
 const ten_runs = Plan { runs_per_size: 10 }

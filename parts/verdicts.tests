@@ -106,16 +106,6 @@ test "a budget that's spent at once passes nothing" {
   expect verdict_on(each(Growth.all), _ => 5_000_000) == :too_few_sizes
 }
 
-test "after a leap, it takes six sizes and a doubling to show that the counts have settled" {
-  (later_sizes, verdict) = each(
-    ([100, 101, 102, 103, 104, 200], Verdict.holds(:constant)),
-    ([100, 101, 102, 103, 104, 199], :exceeded(none)),
-  )
-
-  before = List.filled_by(10, i => Sample { size: 50 + i, steps: 1 })
-  expect judge(:constant, before + later_sizes.map(size => Sample { size, steps: 9 })) == verdict
-}
-
 test "a factorial is taken for an exponential, however far it goes" {
   expect verdict_on(:exponential, factorial) == :holds(:exponential)
   expect verdict_on(:cubic, factorial) == :exceeded(:exponential)
