@@ -33,10 +33,6 @@ data Broken { size: Int }
 type FewRuns = Int where 1 <= it <= 4
 type ManyRuns = Int where 1 <= it <= 20
 
-fn factorial(n: Int) -> Int {
-  if n <= 1 { 1 } else { n * factorial(n - 1) }
-}
-
 // The cost of n pushes onto an array that's copied whenever it's full.
 fn push_total(n: Int, first_capacity: Int = 1, growth_percent: Int = 200) -> Int {
   var steps = n, capacity = first_capacity

@@ -98,11 +98,6 @@ test "a lookup that falls back on a scan breaks there" {
   expect report.breaks_at == first_size_over(turn, report)
 }
 
-test "an extra logarithm doesn't pass on a plan that starts at size 2" {
-  plan = Plan { first_size: 2, max_size: 1_000 }
-  expect check(:linearithmic, n => n * n.bit_width().pow(2), plan).verdict == :exceeded(none)
-}
-
 test "a setup cost doesn't hide a quadratic loop when the smallest sizes don't show it" {
   expect check(:linear, n => if n < 2 { 0 } else { 300_000 + n * n }).verdict
     == :exceeded(:quadratic)
@@ -163,103 +158,6 @@ test "a gain that's in doubt doesn't pass just because setup flattens the counts
   // These climb steadily between jumps, but are too near their setup to show how the jumps grow.
   long = Plan { first_size: 10, max_size: 100_000 }
   expect check(:linear, n => 100_000 + push_total(n), long).verdict == unclear
-}
-
-fn triples(n: Int) -> Int { n * (n - 1) * (n - 2) / 6 }
-
-test "a loop over all triples is cubic, even on a small plan" {
-  (scale, budget) = each((1, Plan {}.budget), (100_000_000_000_000, 9_000_000_000_000_000_000))
-  report = check(:cubic, n => scale * triples(n), Plan { max_size: 30, budget })
-  expect "{report}" == "O(n^3) holds at 16 sizes from 1 to 30: the closest curve is O(n^3)"
-}
-
-test "a loop over all triples is cubic, even if it soon spends the budget" {
-  expect check(:cubic, n => 1_000 * triples(n)).verdict == :holds(:cubic)
-}
-
-test "the inner cells of a grid are quadratic, and those of a cube are cubic" {
-  claimed = each(Growth.quadratic, :cubic)
-  expect check(claimed, n => max(n - 2, 0).pow(2), Plan { max_size: 20 }).verdict
-    == :holds(:quadratic)
-  expect check(:cubic, n => max(n - 2, 0).pow(3), Plan { max_size: 100 }).verdict == :holds(:cubic)
-}
-
-test "an exact polynomial earns nothing if it's steeper than the claim, or there's too little of it" {
-  expect "{check(:quadratic, triples, Plan { max_size: 30 })}"
-    == "O(n^2) stops holding at size 7: the closest curve is O(n^3)"
-  expect check(:cubic, triples, Plan { max_size: 6 }).verdict == :too_few_sizes
-  expect not check(:cubic, n => triples(n) * (n - 3) / 4, Plan { max_size: 30 }).holds()
-}
-
-test "counts that are only a polynomial between powers of two earn nothing" {
-  report = check(:quadratic, n => n * n * n.bit_width(), Plan { max_size: 100 })
-  expect "{report}" == "O(n^2) stops holding at size 42: the counts pull away from it"
-}
-
-test "one step off a polynomial, the usual rules decide from that size on" {
-  scale = each(1, 100_000_000_000_000)
-  (size, slip) = (each(22, 25, 30), each(-1, 1))
-  plan = Plan { max_size: 30, budget: Int.max_value() }
-  report = check(:cubic, n => scale * triples(n) + if n == size { slip } else { 0 }, plan)
-  expect report.verdict == :exceeded(none) and report.breaks_at == size
-}
-
-fn compound(n: Int) -> Int {
-  var steps = 10_000
-  for _ in 0..n { steps += steps / 4 }
-  steps
-}
-
-expect compound(30) == 8_077_258
-
-// The calls of a function that calls itself at two smaller sizes.
-fn branching_calls(n: Int, near: Int, far: Int) -> Int {
-  var calls = List.filled(far, 1)
-  for size in far..=n { calls.push(1 + calls[size - near] + calls[size - far]) }
-  calls[n]
-}
-
-test "an exponential isn't cubic, even with a small base or on a small plan" {
-  (claimed, verdict) =
-    each((Growth.cubic, Verdict.exceeded(:exponential)), (:exponential, :holds(:exponential)))
-
-  expect check(claimed, compound).verdict == verdict
-  expect check(claimed, n => 1 << n, Plan { first_size: 2, max_size: 8 }).verdict == verdict
-  expect check(claimed, n => branching_calls(n, 1, 2), Plan { max_size: 10 }).verdict == verdict
-  expect check(claimed, n => branching_calls(n, 2, 3), Plan { max_size: 24 }).verdict == verdict
-}
-
-test "a factorial is ruled out as cubic, and passes as exponential, on the largest budget" {
-  plan = Plan { max_size: 20, budget: Int.max_value() }
-  expect check(:cubic, factorial, plan).breaks_at is not none
-  expect check(:exponential, factorial, plan).holds()
-}
-
-test "a cubic with a lower term isn't taken for an exponential" {
-  expect check(:cubic, n => n.pow(3) + n * n.bit_width()).verdict == :holds(:cubic)
-}
-
-type BasePercent = Int where 101 <= it <= 400
-type Scale = Int where 10_000 <= it <= 1_000_000
-type Doublings = Int where 3 <= it <= 20
-
-// The plan goes on until the exponential term has grown eightfold or more.
-test "no exponential passes as anything else, whatever its base" (
-  percent: BasePercent,
-  scale: Scale,
-  setup: u16,
-  doublings: Doublings,
-) {
-  base = F64(percent) / 100.0
-  reach = (F64(doublings) / base.log2()).ceil().to_int() else panic("it's small")
-  plan = Plan { max_size: max(reach, 8), budget: Int.max_value() }
-  for claimed in Growth.all {
-    report = check(claimed, n => {
-      setup + ((F64(scale) * base.pow(F64(n))).to_int() else panic("the plan keeps it small"))
-    }, plan)
-
-    expect report.holds() == (claimed is :exponential)
-  }
 }
 
 const ten_runs = Plan { runs_per_size: 10 }

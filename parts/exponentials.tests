@@ -48,3 +48,72 @@ test "no mix of lower curves is taken for an exponential" (
     setup + n % 2 + List.filled_by(5, i => terms[i] * curves[i]).sum()
   })
 }
+
+test "a cubic with a lower term isn't taken for an exponential" {
+  expect check(:cubic, n => n.pow(3) + n * n.bit_width()).verdict == :holds(:cubic)
+}
+
+fn compound(n: Int) -> Int {
+  var steps = 10_000
+  for _ in 0..n { steps += steps / 4 }
+  steps
+}
+
+expect compound(30) == 8_077_258
+
+// The calls of a function that calls itself at two smaller sizes.
+fn branching_calls(n: Int, near: Int, far: Int) -> Int {
+  var calls = List.filled(far, 1)
+  for size in far..=n { calls.push(1 + calls[size - near] + calls[size - far]) }
+  calls[n]
+}
+
+test "an exponential isn't cubic, even with a small base or on a small plan" {
+  (claimed, verdict) =
+    each((Growth.cubic, Verdict.exceeded(:exponential)), (:exponential, :holds(:exponential)))
+
+  expect check(claimed, compound).verdict == verdict
+  expect check(claimed, n => 1 << n, Plan { first_size: 2, max_size: 8 }).verdict == verdict
+  expect check(claimed, n => branching_calls(n, 1, 2), Plan { max_size: 10 }).verdict == verdict
+  expect check(claimed, n => branching_calls(n, 2, 3), Plan { max_size: 24 }).verdict == verdict
+}
+
+fn factorial(n: Int) -> Int {
+  if n <= 1 { 1 } else { n * factorial(n - 1) }
+}
+
+test "a factorial is ruled out as cubic, and passes as exponential, on the largest budget" {
+  plan = Plan { max_size: 20, budget: Int.max_value() }
+  expect check(:cubic, factorial, plan).breaks_at is not none
+  expect check(:exponential, factorial, plan).holds()
+}
+
+test "a factorial is taken for an exponential, however far it goes" {
+  expect judge(:exponential, sample_all(Plan {}, factorial)) == :holds(:exponential)
+  expect judge(:cubic, sample_all(Plan {}, factorial)) == :exceeded(:exponential)
+
+  samples = List.filled_by(20, n => Sample { size: n + 1, steps: factorial(n + 1) })
+  claimed = each(Growth.all)
+  expect judge(claimed, samples)
+    == if claimed is :exponential { :holds(:exponential) } else { :exceeded(:exponential) }
+}
+
+type BasePercent = Int where 101 <= it <= 400
+type Scale = Int where 10_000 <= it <= 1_000_000
+type Doublings = Int where 3 <= it <= 20
+
+// The plan goes on until the exponential term has grown eightfold or more.
+test "no exponential passes as anything else, whatever its base" (
+  percent: BasePercent,
+  scale: Scale,
+  setup: u16,
+  doublings: Doublings,
+) {
+  base = F64(percent) / 100.0
+  reach = (F64(doublings) / base.log2()).ceil().to_int() else panic("it's small")
+  plan = Plan { max_size: max(reach, 8), budget: Int.max_value() }
+  for claimed in Growth.all {
+    report = check(claimed, n => setup + grown(F64(scale), base, n), plan)
+    expect report.holds() == (claimed is :exponential)
+  }
+}

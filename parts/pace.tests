@@ -25,3 +25,8 @@ test "the gain that's allowed is the same wherever the plan starts" {
 
   expect judge(claimed, samples) == verdict
 }
+
+test "an extra logarithm doesn't pass on a plan that starts at size 2" {
+  plan = Plan { first_size: 2, max_size: 1_000 }
+  expect check(:linearithmic, n => n * n.bit_width().pow(2), plan).verdict == :exceeded(none)
+}

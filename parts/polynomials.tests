@@ -78,3 +78,42 @@ test "a polynomial is exact to the step at the largest sizes and counts" {
 
   expect exact_growth(samples) == if slip == 0 { some(powers[degree]) } else { none }
 }
+
+fn triples(n: Int) -> Int { n * (n - 1) * (n - 2) / 6 }
+
+test "a loop over all triples is cubic, even on a small plan" {
+  (scale, budget) = each((1, Plan {}.budget), (100_000_000_000_000, 9_000_000_000_000_000_000))
+  report = check(:cubic, n => scale * triples(n), Plan { max_size: 30, budget })
+  expect "{report}" == "O(n^3) holds at 16 sizes from 1 to 30: the closest curve is O(n^3)"
+}
+
+test "a loop over all triples is cubic, even if it soon spends the budget" {
+  expect check(:cubic, n => 1_000 * triples(n)).verdict == :holds(:cubic)
+}
+
+test "the inner cells of a grid are quadratic, and those of a cube are cubic" {
+  claimed = each(Growth.quadratic, :cubic)
+  expect check(claimed, n => max(n - 2, 0).pow(2), Plan { max_size: 20 }).verdict
+    == :holds(:quadratic)
+  expect check(:cubic, n => max(n - 2, 0).pow(3), Plan { max_size: 100 }).verdict == :holds(:cubic)
+}
+
+test "an exact polynomial earns nothing if it's steeper than the claim, or there's too little of it" {
+  expect "{check(:quadratic, triples, Plan { max_size: 30 })}"
+    == "O(n^2) stops holding at size 7: the closest curve is O(n^3)"
+  expect check(:cubic, triples, Plan { max_size: 6 }).verdict == :too_few_sizes
+  expect not check(:cubic, n => triples(n) * (n - 3) / 4, Plan { max_size: 30 }).holds()
+}
+
+test "counts that are only a polynomial between powers of two earn nothing" {
+  report = check(:quadratic, n => n * n * n.bit_width(), Plan { max_size: 100 })
+  expect "{report}" == "O(n^2) stops holding at size 42: the counts pull away from it"
+}
+
+test "one step off a polynomial, the usual rules decide from that size on" {
+  scale = each(1, 100_000_000_000_000)
+  (size, slip) = (each(22, 25, 30), each(-1, 1))
+  plan = Plan { max_size: 30, budget: Int.max_value() }
+  report = check(:cubic, n => scale * triples(n) + if n == size { slip } else { 0 }, plan)
+  expect report.verdict == :exceeded(none) and report.breaks_at == size
+}

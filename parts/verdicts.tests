@@ -106,16 +106,6 @@ test "a budget that's spent at once passes nothing" {
   expect verdict_on(each(Growth.all), _ => 5_000_000) == :too_few_sizes
 }
 
-test "a factorial is taken for an exponential, however far it goes" {
-  expect verdict_on(:exponential, factorial) == :holds(:exponential)
-  expect verdict_on(:cubic, factorial) == :exceeded(:exponential)
-
-  samples = List.filled_by(20, n => Sample { size: n + 1, steps: factorial(n + 1) })
-  claimed = each(Growth.all)
-  expect judge(claimed, samples)
-    == if claimed is :exponential { :holds(:exponential) } else { :exceeded(:exponential) }
-}
-
 // Exact counts on a curve, scaled up so that rounding doesn't show.
 fn smooth_count(growth: Growth, size: Int) -> Int {
   n = F64(size)
