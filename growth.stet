@@ -7,7 +7,7 @@ import big { Integer }
 
 part parts/sampling, parts/bounds, parts/amortized
 part parts/checking, parts/verdicts, parts/curves, parts/polynomials, parts/leaps
-part parts/exponentials, parts/offsets, parts/scores, parts/pace, parts/late_work
+part parts/exponentials, parts/setup, parts/scores, parts/pace, parts/late_work
 part parts/inputs, parts/worst
 part proofs/interpolation, proofs/means, proofs/turns
 

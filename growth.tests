@@ -4,6 +4,8 @@ fn sample_all(plan: Plan, run: fn(Int) -> Int, spacing: Spacing = :growing) -> L
   measure(plan, spacing, run).samples
 }
 
+fn points_of(run: fn(Int) -> Int) -> List<Point> { plot(sample_all(Plan {}, run)) }
+
 fn steps_of(samples: [Sample]) -> List<Int> { samples.map(sample => sample.steps) }
 
 // Inputs whose values are their own names.

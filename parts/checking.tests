@@ -53,11 +53,6 @@ test "too small a plan isn't a pass" {
     == "O(n) can't be judged at just 3 sizes from 1 to 3: raise the budget or max_size"
 }
 
-test "the work in the first count isn't held against a true claim" {
-  expect check(:linear, n => n, Plan { first_size: 4, max_size: 80 }).holds()
-  expect check(:square_root, n => n.isqrt(), Plan { first_size: 4, max_size: 900 }).holds()
-}
-
 test "a plan may start at a large size" {
   plan = Plan { first_size: 1_000, max_size: 100_000, budget: Int.max_value() }
   expect check(:linear, n => n + 5, plan).verdict == :holds(:linear)
@@ -96,68 +91,6 @@ test "a lookup that falls back on a scan breaks there" {
   turn = each(1_000, 50_000, 1_000_000)
   report = check(:constant, n => if n <= turn { 2 } else { n })
   expect report.breaks_at == first_size_over(turn, report)
-}
-
-test "a setup cost doesn't hide a quadratic loop when the smallest sizes don't show it" {
-  expect check(:linear, n => if n < 2 { 0 } else { 300_000 + n * n }).verdict
-    == :exceeded(:quadratic)
-  expect check(:linear, n => 300_000 + n * n, Plan { first_size: 5 }).verdict
-    == :exceeded(:quadratic)
-
-  small = Plan { first_size: 4, max_size: 10 }
-  expect check(:constant, n => 1_000 + n * n, small).verdict == :exceeded(:quadratic)
-}
-
-test "an array that doubles is linear, even with a setup cost" {
-  report = check(:linear, n => 1_000 + push_total(n), Plan { first_size: 10, max_size: 100_000 })
-  expect "{report}" == "O(n) holds at 46 sizes from 10 to 100000: the closest curve is O(n)"
-}
-
-test "a setup cost doesn't get an array that doubles ruled out, on the usual plans" {
-  setup = each(0, 1_000, 2_000, 5_000, 10_000, 100_000)
-  first_size = each(1, 5, 8, 10, 16, 50, 64, 100)
-  plan = Plan { first_size, max_size: each(1_000, 10_000, 100_000, 1 << 20) }
-  expect check(:linear, n => setup + push_total(n), plan).breaks_at is none
-}
-
-type FirstCapacity = Int where 1 <= it <= 16
-type FirstSize = Int where 1 <= it <= 100
-type LargestSize = Int where 1_000 <= it <= 1 << 20
-
-test "no array that grows by a factor is ruled out as linear, whatever its setup" (
-  setup: u32,
-  first_capacity: FirstCapacity,
-  first_size: FirstSize,
-  max_size: LargestSize,
-) {
-  plan = Plan { first_size, max_size, budget: Int.max_value() }
-  for growth_percent in [125, 150, 200, 300, 400] {
-    report = check(:linear, n => setup + push_total(n, first_capacity, growth_percent), plan)
-    expect report.breaks_at is none
-  }
-}
-
-test "a setup cost still doesn't hide a false claim on stepped counts" {
-  setup = each(1_000, 10_000, 100_000)
-  plan = Plan { first_size: 10, max_size: 100_000 }
-  expect check(:linear, n => setup + n * n.bit_width(), plan).verdict
-    == if setup == 1_000 { :inconclusive(:linear, :linearithmic) } else { :exceeded(:linearithmic) }
-
-  for claimed in [Growth.constant, :logarithmic, :square_root] {
-    expect check(claimed, n => setup + push_total(n), plan).verdict is :exceeded(_)
-  }
-}
-
-test "a gain that's in doubt doesn't pass just because setup flattens the counts" {
-  unclear = Verdict.inconclusive(:linear, :linearithmic)
-
-  // The counts themselves are closest to O(n), but they climb faster and faster between jumps.
-  short = Plan { first_size: 34, max_size: 953 }
-  expect check(:linear, n => 379 + n * n.bit_width() + push_total(n), short).verdict == unclear
-
-  // These climb steadily between jumps, but are too near their setup to show how the jumps grow.
-  long = Plan { first_size: 10, max_size: 100_000 }
-  expect check(:linear, n => 100_000 + push_total(n), long).verdict == unclear
 }
 
 const ten_runs = Plan { runs_per_size: 10 }

@@ -59,13 +59,13 @@ type Point { size: Count, steps: Count, log_size: F64, log_steps: F64, setup_siz
 // Fewer points than this say too little about their own noise.
 const fewest_points = 6
 
-// Plots the large samples, less their fixed overhead.
+// Plots the large samples, less any setup cost that the first count shows.
 fn plot(samples: [Sample]) -> List<Point> {
   claim result.map(point => point.size) == large_samples(samples).map(sample => sample.size)
 
   first = samples.first() else return []
   large = large_samples(samples)
-  setup = if fixed_overhead(first, large) > 0 { first } else { no_setup }
+  setup = if setup_cost(first, large) > 0 { first } else { no_setup }
   large.map(sample => to_point(sample, setup))
 }
 
@@ -93,26 +93,6 @@ fn to_point(sample: Sample, setup: Sample = no_setup) -> Point {
     log_steps,
     setup_size: setup.size,
   }
-}
-
-const no_setup = Sample { size: 0, steps: 0 }
-
-// The cost of a tiny input is nearly all setup, which would make `10_000 + n` look flatter than n.
-// It's left in if the counts jitter close to it, since taking it off would magnify the jitter.
-fn fixed_overhead(first: Sample, large: [Sample]) -> Count {
-  claim result == 0 or (first.size <= 4 and result == first.steps)
-
-  // Taking it off never wipes out a count.
-  claim result == 0 or every sample in large { sample.steps > result }
-  claim if first.size <= 4 and every sample in large { 2 * sample.steps > 3 * first.steps } {
-    result == first.steps
-  }
-
-  is_far_above = large.all(sample => sample.steps - first.steps > first.steps / 2)
-  is_steadily_above = large.all(sample => sample.steps > first.steps)
-    and large.map(sample => sample.steps).is_sorted()
-
-  if first.size <= 4 and (is_far_above or is_steadily_above) { first.steps } else { 0 }
 }
 
 // Whether there are enough points, over a wide enough range of sizes, to compare curves.
@@ -180,13 +160,6 @@ fn log_ratios(growth: Growth, points: [Point]) -> List<F64> {
 
 // This is more than those logarithms can be off by, so it keeps rounding from parting equal ratios.
 const rounding_error = 1e-12
-
-// The logarithm of how far a curve rises between the setup's size and the point's. The count that
-// was taken off as setup holds some real work too, and n - 4 would look steeper than a plain n.
-fn log_rise(point: Point, curve: fn(F64) -> F64) -> F64 {
-  start = if point.setup_size == 0 { 0.0 } else { curve(F64(point.setup_size)) }
-  (curve(F64(point.size)) - start).abs().ln()
-}
 
 // The exponential's base comes from the first half of the points, so it has to predict the rest. It
 // rises at least as much as a cubic there, since with a base near 1 it could pass for any curve.

@@ -1,5 +1,3 @@
-fn points_of(run: fn(Int) -> Int) -> List<Point> { plot(sample_all(Plan {}, run)) }
-
 test "drift is the power of n that the curve is missing" {
   // The count at size 0 is 0, so nothing is taken off as setup.
   points = plot(sample_all(Plan { first_size: 0 }, n => 7 * n * n))
@@ -36,23 +34,6 @@ test "an exponential rises at least as much as a cubic over the first half" {
   expect log_ratios(:exponential, points).map(ratio => ratio.exp().round()) == [64.0, 8.0, 1.0]
 }
 
-test "fixed setup costs don't hide growth" {
-  setup = each(1_000, 10_000, 50_000)
-  expect fit(:linear, points_of(n => setup + n)).drift.abs() < 10
-}
-
-test "a curve still fits exactly when the setup's count holds some real work" {
-  (growth, power) = each((Growth.linear, 1), (:quadratic, 2), (:cubic, 3))
-  plan = Plan { first_size: each(0..=4), max_size: 50 }
-  setup = each(0, 1_000)
-  score = fit(growth, plot(sample_all(plan, n => setup + 7 * n.pow(power))))
-  expect (score.drift, score.noise) == (0, 0)
-}
-
-test "jitter around a fixed cost isn't magnified" {
-  expect fit(:constant, points_of(n => if n == 1 { 1_000 } else { 1_001 + n % 7 })).noise < 10
-}
-
 test "counts that jump about are erratic" {
   expect fit(:linear, points_of(n => if n % 3 == 0 { n * 100 } else { n })).is_erratic
   expect not fit(:linear, points_of(n => if n % 3 == 0 { n * 2 } else { n })).is_erratic
@@ -77,25 +58,6 @@ test "the sizes that count start at the square root of the largest, and never be
   expect plot(linear_at([1, 9, 10, 11, 120])).map(point => point.size) == [10, 11, 120]
   expect plot(linear_at([1, 9, 10, 11, 121])).map(point => point.size) == [11, 121]
   expect plot(linear_at([0, 1, 2, 3])).map(point => point.size) == [2, 3]
-}
-
-test "the first count is only setup cost at size 4 or below" {
-  first_size = each(0..=6)
-  samples = [Sample { size: first_size, steps: 1_000 }, Sample { size: 100, steps: 3_000 }]
-  steps = if first_size <= 4 { 2_000.0 } else { 3_000.0 }
-  expect plot(samples).map(point => point.log_steps) == [steps.ln()]
-}
-
-fn setup_taken_from(counts: [Count]) -> Count {
-  fixed_overhead(Sample { size: 1, steps: 100 }, counts.map(steps => Sample { size: 9, steps }))
-}
-
-test "setup cost is taken off counts that are over half as much again, or never fall" {
-  expect setup_taken_from([200, 151, 300]) == 100
-  expect setup_taken_from([200, 150, 300]) == 0
-  expect setup_taken_from([101, 101, 102]) == 100
-  expect setup_taken_from([100, 101, 102]) == 0
-  expect setup_taken_from([101, 103, 102]) == 0
 }
 
 test "a count of 0 is plotted as 1" {

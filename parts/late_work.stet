@@ -31,8 +31,8 @@ fn allow_for_late_start(verdict: Verdict, claimed: Growth, samples: [Sample]) ->
   rest = plot(samples).filter(point => point.size >= from)
   if not can_fit(rest) { return verdict }
 
-  // What the work skipped before it started is a constant, which makes it seem to gain for a while.
-  // Any gain is within the noise of erratic counts, so those aren't excused by that.
+  // What the work skipped before it started is like a setup cost below zero, which makes it seem to
+  // gain for a while. Any gain is within the noise of erratic counts, so that doesn't excuse those.
   is_excused = not rules_out(judge_stretch(claimed, rest), claimed)
     or (is_gain_doubtful(claimed, rest) and not fit(claimed, rest).is_erratic)
 

@@ -6,7 +6,7 @@
 // 3. Only the stretch of sizes from the last leap on is judged, and a second leap withholds a pass
 //    (`judge_from_last_leap`, in leaps.stet). On that stretch, `judge_stretch` applies these:
 //    a. An exponential keeps that claim alone (`judge_as_exponential`, in exponentials.stet).
-//    b. Otherwise any setup cost is taken off (`judge_without_setup`, in offsets.stet),
+//    b. Otherwise any setup cost is taken off (`judge_without_setup`, in setup.stet),
 //    c. and the closest curve, ties and pace decide (`judge_by_closest_curve`, in scores.stet).
 // 4. Work that starts late may save a claim (`allow_for_late_start`, in late_work.stet).
 //

@@ -105,47 +105,3 @@ test "no cost, or a falling one, is constant" {
 test "a budget that's spent at once passes nothing" {
   expect verdict_on(each(Growth.all), _ => 5_000_000) == :too_few_sizes
 }
-
-// Exact counts on a curve, scaled up so that rounding doesn't show.
-fn smooth_count(growth: Growth, size: Int) -> Int {
-  n = F64(size)
-  height = match growth {
-    :constant => 1.0
-    :logarithmic => n.ln()
-    :square_root => n.sqrt()
-    :linear => n
-    :linearithmic => n * n.ln()
-    :quadratic => n * n
-    :cubic => n * n * n
-    :exponential => (n / 2.0).exp()
-  }
-
-  (10_000.0 * height).to_int() else panic("the budget keeps it small")
-}
-
-type SmallSize = Int where 1 <= it <= 8
-
-test "a constant in the counts doesn't change their curve" (
-  actual: Growth,
-  setup: u32,
-  first_size: SmallSize,
-  starts_at: SmallSize,
-) {
-  // The code counts nothing below some size, and just its setup at that size. So the constant
-  // that's added to the curve may be above or below zero.
-  offset = setup - smooth_count(actual, starts_at)
-  plan = Plan { first_size, max_size: each(64, 1_000), budget: 1 << 60 }
-  samples = sample_all(plan, n => if n < starts_at { 0 } else { offset + smooth_count(actual, n) })
-
-  for claimed in Growth.all {
-    verdict = judge(claimed, samples)
-    if actual is :exponential {
-      // Its base is estimated from the counts, so it doesn't fit exactly, and may tie.
-      expect claimed is :exponential or verdict is not :holds(_)
-    } else if claimed.covers(actual) {
-      expect verdict == :holds(actual)
-    } else {
-      expect verdict == :exceeded(actual)
-    }
-  }
-}

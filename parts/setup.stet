@@ -1,10 +1,40 @@
-// Sees through a constant in the counts that the first one doesn't reveal.
+// Takes setup cost off the counts. That's any fixed amount in all of them, which would make
+// `10_000 + n` look flatter than n. There are two ways to do it.
 //
-// Code may skip its setup for one item, or count nothing until a window fits, and a plan may start
-// too high for its first count to be setup. However it got there, a constant cancels out of the
-// difference between two counts. But a difference magnifies jitter, so it isn't always clearer.
+// `plot` takes off the first count, if that's nearly all setup. But code may skip its setup for one
+// item, or count nothing until a window fits, and a plan may start too high for that. So
+// `judge_without_setup` also tries how far the counts rise, since a setup cost cancels out of the
+// difference between two counts, even if it's below zero. A difference magnifies jitter, though, so
+// it isn't always clearer.
 
 part of growth
+
+// The setup cost that the first count shows, or 0. The cost of a tiny input is nearly all setup.
+// It's left in if the counts jitter close to it, since taking it off would magnify the jitter.
+fn setup_cost(first: Sample, large: [Sample]) -> Count {
+  claim result == 0 or (first.size <= 4 and result == first.steps)
+
+  // Taking it off never wipes out a count.
+  claim result == 0 or every sample in large { sample.steps > result }
+  claim if first.size <= 4 and every sample in large { 2 * sample.steps > 3 * first.steps } {
+    result == first.steps
+  }
+
+  is_far_above = large.all(sample => sample.steps - first.steps > first.steps / 2)
+  is_steadily_above = large.all(sample => sample.steps > first.steps)
+    and large.map(sample => sample.steps).is_sorted()
+
+  if first.size <= 4 and (is_far_above or is_steadily_above) { first.steps } else { 0 }
+}
+
+const no_setup = Sample { size: 0, steps: 0 }
+
+// The logarithm of how far a curve rises between the setup's size and the point's. The count that
+// was taken off as setup holds some real work too, and n - 4 would look steeper than a plain n.
+fn log_rise(point: Point, curve: fn(F64) -> F64) -> F64 {
+  start = if point.setup_size == 0 { 0.0 } else { curve(F64(point.setup_size)) }
+  (curve(F64(point.size)) - start).abs().ln()
+}
 
 // Compares the curves on how far the counts rise, if that's clearer, or else on the counts.
 fn judge_without_setup(claimed: Growth, points: [Point]) -> Verdict {
@@ -58,7 +88,7 @@ fn clear_rises(points: [Point]) -> List<Point>? {
   (plain_growth, plain_misfit) = best_match(points)
   (growth, misfit) = best_match(rises)
 
-  // A false pass is the worse mistake. With the right constant, n sqrt n looks much like n log n.
+  // A false pass is the worse mistake. With the right setup cost, n sqrt n looks much like n log n.
   limit = if growth.is_steeper_than(plain_growth) { 0.25 } else { 0.01 }
   if misfit < limit and misfit < plain_misfit / 2.0 { rises } else { none }
 }
@@ -70,7 +100,7 @@ fn rise_between(point: Point, other: Point) -> Point {
 }
 
 // The closest curve, and how far off it may be, as a share of the points' own slope. Level counts
-// have a share of 1 or more, since a large enough constant would level any curve.
+// have a share of 1 or more, since a large enough setup cost would level any curve.
 fn best_match(points: [Point]) -> (Growth, F64) {
   require points.size >= 3
 
