@@ -105,3 +105,45 @@ test "no cost, or a falling one, is constant" {
 test "a budget that's spent at once passes nothing" {
   expect verdict_on(each(Growth.all), _ => 5_000_000) == :too_few_sizes
 }
+
+fn passed_claims(run: fn(Int) -> Int, plan: Plan = Plan {}) -> List<Growth> {
+  Growth.all.filter(claimed => check(claimed, run, plan).holds())
+}
+
+test "linear code with a fast path keeps every looser claim too" {
+  small = Plan { max_size: 100 }
+  wobble = each(0, 1)
+  expect passed_claims(n => wobble * (n % 2) + if n <= 32 { n } else { 6 * n }, small)
+    == [:linear, :linearithmic, :quadratic, :cubic, :exponential]
+  expect check(:square_root, n => if n <= 32 { n } else { 6 * n }, small).breaks_at is not none
+
+  expect passed_claims(n => if n <= 1_000 { n } else { 20 * n })
+    == [:linear, :linearithmic, :quadratic, :cubic, :exponential]
+}
+
+test "constant code with a fast path keeps all eight claims" {
+  expect passed_claims(n => if n <= 10_000 { 1 } else { 100 }).size == 8
+}
+
+test "counts that leap sixfold and stay level are closest to O(1) under every claim" {
+  report = check(each(Growth.all), n => if n <= 100 { 1 } else { 6 }, Plan { max_size: 1_000 })
+  expect report.verdict == :holds(:constant)
+}
+
+type Power = Int where 0 <= it <= 3
+
+test "counts that pass a claim pass every looser one" (
+  power: Power,
+  setup: u8,
+  turn: u8,
+  factor: u8,
+  extra: u16,
+  runs_per_size: ManyRuns,
+) {
+  plan = Plan { max_size: Int(extra) + 1, runs_per_size }
+  passed = passed_claims(n => {
+    setup + n % 2 + n.pow(power) * if n <= turn { 1 } else { Int(factor) }
+  }, plan)
+
+  expect passed == Growth.all.last_items(passed.size)
+}
