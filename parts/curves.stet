@@ -143,7 +143,7 @@ fn log_ratios(growth: Growth, points: [Point]) -> List<F64> {
 
   claim result.size == points.size
 
-  rate = exponential_rate(points[0], points[points.size / 2])
+  rate = scoring_rate(points[0], points[points.size / 2])
   points.map(point => {
     point.log_steps - match growth {
       :constant => 0.0
@@ -160,13 +160,6 @@ fn log_ratios(growth: Growth, points: [Point]) -> List<F64> {
 
 // This is more than those logarithms can be off by, so it keeps rounding from parting equal ratios.
 const rounding_error = 1e-12
-
-// The exponential's base comes from the first half of the points, so it has to predict the rest. It
-// rises at least as much as a cubic there, since with a base near 1 it could pass for any curve.
-fn exponential_rate(first: Point, middle: Point) -> F64 {
-  rise = max(middle.log_steps - first.log_steps, 3.0 * (middle.log_size - first.log_size))
-  rise / F64(middle.size - first.size)
-}
 
 fn to_slope(slope: F64) -> Slope {
   if slope.is_nan() {

@@ -20,20 +20,6 @@ test "an exponential doesn't pass for a polynomial" {
   expect fit(:exponential, points_of(n => n.pow(power))).drift < -10_000
 }
 
-test "an exponential's base comes from the first half of the points" {
-  counts = [1, 5, 16, 16, 16]
-  points = List.filled_by(counts.size, i => to_point(Sample { size: 100 + i, steps: counts[i] }))
-
-  // The base is 4, so it predicts 1, 4, 16, 64 and 256.
-  percents = log_ratios(:exponential, points).map(ratio => (ratio.exp() * 100.0).round())
-  expect percents == [100.0, 125.0, 100.0, 25.0, 6.0]
-}
-
-test "an exponential rises at least as much as a cubic over the first half" {
-  points = [10, 20, 30].map(size => to_point(Sample { size, steps: 64 }))
-  expect log_ratios(:exponential, points).map(ratio => ratio.exp().round()) == [64.0, 8.0, 1.0]
-}
-
 test "counts that jump about are erratic" {
   expect fit(:linear, points_of(n => if n % 3 == 0 { n * 100 } else { n })).is_erratic
   expect not fit(:linear, points_of(n => if n % 3 == 0 { n * 2 } else { n })).is_erratic

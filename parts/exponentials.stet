@@ -30,8 +30,8 @@ fn bends_past_cubic(points: [Point]) -> Bool {
   logs = points.map(point => count_of(point).ln())
   level = points.map(_ => 1.0)
   is_much_closer(
-    misfit(logs, [level, points.map(point => F64(point.size))]),
-    misfit(logs, [level, points.map(point => point.log_size)]),
+    residual(logs, [level, points.map(point => F64(point.size))]),
+    residual(logs, [level, points.map(point => point.log_size)]),
   )
 }
 
@@ -44,7 +44,7 @@ fn fits_exponential_best(points: [Point]) -> Bool {
   place = place_of(middle, first, last)
   share = F64(middle.steps - first.steps) / F64(last.steps - first.steps)
   if not (0.0 < share < place) { return false }
-  rate = rate_through(place, share)
+  rate = fitted_rate(place, share)
 
   // Each term is divided by the count, so that the small counts matter as much as the large.
   powers = List.filled_by(4, power => {
@@ -53,7 +53,7 @@ fn fits_exponential_best(points: [Point]) -> Bool {
 
   rises = points.map(point => (rate * place_of(point, first, last)).expm1() / count_of(point))
   whole = points.map(_ => 1.0)
-  is_much_closer(misfit(whole, [powers[0], rises]), misfit(whole, powers))
+  is_much_closer(residual(whole, [powers[0], rises]), residual(whole, powers))
 }
 
 // The extra billionth keeps rounding from deciding between two fits that are both exact.
@@ -67,9 +67,10 @@ fn place_of(point: Point, first: Point, last: Point) -> F64 {
   F64(point.size - first.size) / F64(last.size - first.size)
 }
 
-// The rate at which an exponential makes this share of its rise from 0 to 1 by this place. No count
-// can grow as much as e^64.
-fn rate_through(place: F64, share: F64) -> F64 {
+// The rate at which an exponential makes this share of its rise from 0 to 1 by this place. Unlike
+// `scoring_rate`, it finds a base however small, and no setup cost affects it. No count can grow as
+// much as e^64.
+fn fitted_rate(place: F64, share: F64) -> F64 {
   var low = 0.0, high = 64.0
   for _ in 0..32 {
     rate = (low + high) / 2.0
@@ -79,8 +80,16 @@ fn rate_through(place: F64, share: F64) -> F64 {
   high
 }
 
+// The rate of the exponential that's scored beside the other curves. `fitted_rate` won't do there,
+// since with a base near 1 it could pass for any of them. So this rises at least as much as a cubic
+// over the first half of the points, and has to predict the rest.
+fn scoring_rate(first: Point, middle: Point) -> F64 {
+  rise = max(middle.log_steps - first.log_steps, 3.0 * (middle.log_size - first.log_size))
+  rise / F64(middle.size - first.size)
+}
+
 // How far the values are from the closest sum of multiples of the terms, by least squares.
-fn misfit(values: [F64], terms: [List<F64>]) -> F64 {
+fn residual(values: [F64], terms: [List<F64>]) -> F64 {
   var rest = copy values, taken = List<List<F64>>()
   for term in terms {
     var new = copy term

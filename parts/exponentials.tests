@@ -8,14 +8,14 @@ fn grown(scale: F64, base: F64, n: Int) -> Int {
   (scale * base.pow(F64(n))).to_int() else panic("the plan keeps it small")
 }
 
-test "a misfit is what a least squares fit leaves" {
+test "a residual is what a least squares fit leaves" {
   // By hand, the best line is 0.6 + 0.8x, and the squares of its errors add up to 3.6.
   terms: List<List<F64>> = [[1.0, 1.0, 1.0, 1.0, 1.0], [1.0, 2.0, 3.0, 4.0, 5.0]]
-  expect misfit([1.0, 3.0, 2.0, 5.0, 4.0], terms).powi(2).is_near(3.6, 1e-9)
+  expect residual([1.0, 3.0, 2.0, 5.0, 4.0], terms).powi(2).is_near(3.6, 1e-9)
 }
 
 // An exponential that grows ninefold makes a quarter of its rise, from 1 to 3, by halfway.
-expect rate_through(0.5, 0.25).exp().is_near(9.0, 1e-6)
+expect fitted_rate(0.5, 0.25).exp().is_near(9.0, 1e-6)
 
 test "a noisy exponential is found once it's steeper than a cubic" {
   var rng = random.new(each(0..20))
@@ -116,4 +116,18 @@ test "no exponential passes as anything else, whatever its base" (
     report = check(claimed, n => setup + grown(F64(scale), base, n), plan)
     expect report.holds() == (claimed is :exponential)
   }
+}
+
+test "an exponential's base comes from the first half of the points" {
+  counts = [1, 5, 16, 16, 16]
+  points = List.filled_by(counts.size, i => to_point(Sample { size: 100 + i, steps: counts[i] }))
+
+  // The base is 4, so it predicts 1, 4, 16, 64 and 256.
+  percents = log_ratios(:exponential, points).map(ratio => (ratio.exp() * 100.0).round())
+  expect percents == [100.0, 125.0, 100.0, 25.0, 6.0]
+}
+
+test "an exponential rises at least as much as a cubic over the first half" {
+  points = [10, 20, 30].map(size => to_point(Sample { size, steps: 64 }))
+  expect log_ratios(:exponential, points).map(ratio => ratio.exp().round()) == [64.0, 8.0, 1.0]
 }
