@@ -33,12 +33,20 @@ NegativeInputCount is Shown {
 // An unfinished input that's waiting for its next run, with its position in the user's list.
 type Turn { index: Count, spent: Count, cursor: Cursor }
 
+// Which input goes next.
+type TurnOrder =
+  // This shares the budget out evenly, so that a costly input can't starve a cheap one.
+  | least_spent
+  // This finds a small violation of a bound before a large one.
+  | smallest_size
+
 // Runs the inputs in turn, until the budget is spent, all have had their runs at the plan's largest
 // size, or a run is over the bound, if there is one. Returns what each input's runs showed.
 fn measure_inputs<T, E>(
   inputs: [Input<T>],
   plan: Plan,
   spacing: Spacing,
+  order: TurnOrder,
   run: fn(T, Int) -> Int fails E,
   bound: Bound? = none,
 ) -> List<Measured> fails E | NoInputs | RepeatedName | NegativeInputCount {
@@ -59,7 +67,7 @@ fn measure_inputs<T, E>(
     List.filled_by(inputs.size, index => Turn { index, spent: 0, cursor: first_cursor(plan) })
 
   spec listed = first_turns
-  var waiting = Heap.of(first_turns, (a, b) => a.is_before(b, bound))
+  var waiting = Heap.of(first_turns, (a, b) => a.is_before(b, order))
   var measured = List.filled(inputs.size, Measured {}), budget_left: Int = plan.budget
   spec var runs = range_list(0, inputs.size).map(_ => List<Sample>())
   proof all_wait_at_first(listed, waiting.items(), runs, plan, spacing)
@@ -88,7 +96,7 @@ fn measure_inputs<T, E>(
     spec turns = waiting.items()
     spec before = runs
     prove runs == runs_by_input(inputs.size)
-    turn = waiting.pop((a, b) => a.is_before(b, bound)) else return measured
+    turn = waiting.pop((a, b) => a.is_before(b, order)) else return measured
     spec others = waiting.items()
     proof one_starts_running(turn, others, turns, runs, plan, spacing)
     proof a_run_is_left(runs[turn.index], plan, spacing, bound)
@@ -111,7 +119,7 @@ fn measure_inputs<T, E>(
       cursor = turn.cursor.after(sample.steps, plan, spacing)
       spent = turn.spent.checked_add(sample.steps) else panic("it's less than the budget")
       next = Turn { index: turn.index, spent, cursor }
-      waiting.push(next, (a, b) => a.is_before(b, bound))
+      waiting.push(next, (a, b) => a.is_before(b, order))
       proof it_waits_again(next, others, waiting.items(), runs, plan, spacing)
     }
   }
@@ -135,15 +143,12 @@ fn repeated_name<T>(inputs: [Input<T>]) -> Text? {
   none
 }
 
-// A growth claim shares the budget out evenly, so that a costly input can't starve a cheap one. A
-// bound goes by size, so that it finds a small violation before a large one. Either way, an
-// input that's partway through a size keeps its turn.
-fn Turn.is_before(self, other: Turn, bound: Bound?) -> Bool {
+// In either order, an input that's partway through a size keeps its turn.
+fn Turn.is_before(self, other: Turn, order: TurnOrder) -> Bool {
   if @cursor.runs != other.cursor.runs { return @cursor.runs > other.cursor.runs }
-  if bound is none {
-    (@spent, @index) < (other.spent, other.index)
-  } else {
-    (@cursor.size, @index) < (other.cursor.size, other.index)
+  match order {
+    :least_spent => (@spent, @index) < (other.spent, other.index)
+    :smallest_size => (@cursor.size, @index) < (other.cursor.size, other.index)
   }
 }
 

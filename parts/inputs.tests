@@ -1,10 +1,17 @@
 // Lists the runs that were made, as in "a1 b1 a2".
 fn runs_of(names: [Str], plan: Plan, cost: fn(Str, Int) -> Int, bound: Bound? = none) -> Text {
   var runs = List<Text>()
-  _ = measure_inputs(named(names), plan, :growing, (name, n) => {
-    runs.push("{name}{n}")
-    cost(name, n)
-  }, bound)
+  if bound is some(given) {
+    _ = check_bound_on_inputs(given, named(names), (name, n) => {
+      runs.push("{name}{n}")
+      cost(name, n)
+    }, plan)
+  } else {
+    _ = check_inputs(:linear, named(names), (name, n) => {
+      runs.push("{name}{n}")
+      cost(name, n)
+    }, plan)
+  }
 
   runs.join(" ")
 }
@@ -57,7 +64,7 @@ test "no inputs, or a repeated name, is refused before anything is run" {
 
 test "a negative count names its input, and nothing more is run" {
   var runs = List<Text>()
-  expect measure_inputs(named(["a", "b"]), Plan {}, :growing, (name, n) => {
+  expect measure_inputs(named(["a", "b"]), Plan {}, :growing, :least_spent, (name, n) => {
     runs.push("{name}{n}")
     if name == "a" { n } else { 2 - n }
   }) fails NegativeInputCount { name: "b", size: 3, steps: -1 }
@@ -78,6 +85,7 @@ test "each failure has a message" {
 fn model_runs(
   alone: [List<Sample>],
   plan: Plan,
+  order: TurnOrder,
   bound: Bound?,
   cost: fn(Int, Int, Int) -> Int,
 ) -> List<(Int, Int, Int)> {
@@ -85,8 +93,11 @@ fn model_runs(
   var spent = List.filled(alone.size, 0)
   loop {
     unfinished = List.filled_by(alone.size, i => i).filter(i => done[i] < alone[i].size)
-    next = unfinished.min_by(i => if bound is none { spent[i] } else { alone[i][done[i]].size })
-      else return runs
+    next = unfinished.min_by(i => if order is :least_spent {
+      spent[i]
+    } else {
+      alone[i][done[i]].size
+    }) else return runs
 
     size = alone[next][done[next]].size
     for repeat in 0..plan.runs_per_size {
@@ -123,6 +134,7 @@ test "the runs and the samples agree with a plain model" (
   }
 
   bound = limit.map(constant => Bound { constant })
+  order = each(TurnOrder.all)
 
   // An input gets the sizes that one run at each would, if that counted the mean.
   unlimited = Plan { ..plan, budget: Int.max_value(), runs_per_size: 1 }
@@ -136,14 +148,15 @@ test "the runs and the samples agree with a plain model" (
 
   var runs = List<(Int, Int, Int)>(), made = List.filled(costs.size, 0)
   inputs = List.filled_by(costs.size, i => Input { name: "{i}", value: i })
-  measured = measure_inputs(inputs, plan, spacing, (i, n) => {
+  measured = measure_inputs(inputs, plan, spacing, order, (i, n) => {
     steps = listed_cost(costs[i], n + made[i] % runs_per_size)
     runs.push((i, n, steps))
     made[i] += 1
     steps
   }, bound)
 
-  expect runs == model_runs(alone, plan, bound, (i, n, repeat) => listed_cost(costs[i], n + repeat))
+  expect runs
+    == model_runs(alone, plan, order, bound, (i, n, repeat) => listed_cost(costs[i], n + repeat))
   for i, own in measured {
     own_runs = runs.filter(run => run.0 == i)
     expect own.samples == own_runs.chunks_by(run => run.1).map(at_size => {
@@ -170,7 +183,7 @@ test "one input gets the same runs as its function alone, though its counts vary
 
   bound = limit.map(constant => Bound { constant })
   var sizes = List<Int>(), sizes_alone = List<Int>()
-  measured = measure_inputs(named(["only"]), plan, spacing, (_, n) => {
+  measured = measure_inputs(named(["only"]), plan, spacing, each(TurnOrder.all), (_, n) => {
     sizes.push(n)
     listed_cost(costs, n + sizes.size)
   }, bound)

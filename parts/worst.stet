@@ -89,7 +89,7 @@ pub fn check_inputs<T, E>(
     }
   }
 
-  measured = measure_inputs(inputs, plan, :growing, run)
+  measured = measure_inputs(inputs, plan, :growing, :least_spent, run)
   prove every own in runs_by_input(inputs.size) {
     are_samples_of(samples_after(own, plan, :growing), own, plan, :growing)
   } by {
@@ -148,7 +148,7 @@ pub fn check_bound_on_inputs<T, E>(
     }
   }
 
-  measured = measure_inputs(inputs, plan, spacing, run, bound)
+  measured = measure_inputs(inputs, plan, spacing, :smallest_size, run, bound)
   prove every own in runs_by_input(inputs.size) {
     are_samples_of(samples_after(own, plan, spacing), own, plan, spacing)
       and every i in 0..own.size - 1 { bound.allows(own[i]) }
