@@ -103,7 +103,8 @@ fn measure_inputs<T, E>(
 
     if turn.index >= inputs.size { panic("every turn is an input's") }
     (_, sample) = run_input(inputs, turn.index, turn.cursor.size, run)
-    measured[turn.index].add(turn.cursor, sample.steps)
+    next =
+      measured[turn.index].record(turn.cursor, sample.steps, edit budget_left, plan, spacing, bound)
     proof last_run_finishes(runs[turn.index], sample, plan, spacing, bound)
     spec runs[turn.index].push(sample)
     proof others_still_wait(turn.index, others, before, runs, plan, spacing)
@@ -111,16 +112,15 @@ fn measure_inputs<T, E>(
     prove every i, own in runs { own == runs_of_input(i) }
     prove runs == runs_by_input(inputs.size)
     prove are_measured(measured, runs, plan, spacing)
-    if sample.steps >= budget_left { return measured }
-    if bound is some(given) and given.violation(sample) is not none { return measured }
-
-    budget_left -= sample.steps
-    if not turn.cursor.is_last(plan) {
-      cursor = turn.cursor.after(sample.steps, plan, spacing)
-      spent = turn.spent.checked_add(sample.steps) else panic("it's less than the budget")
-      next = Turn { index: turn.index, spent, cursor }
-      waiting.push(next, (a, b) => a.is_before(b, order))
-      proof it_waits_again(next, others, waiting.items(), runs, plan, spacing)
+    match next {
+      :run_at(cursor) => {
+        spent = turn.spent.checked_add(sample.steps) else panic("it's less than the budget")
+        again = Turn { index: turn.index, spent, cursor }
+        waiting.push(again, (a, b) => a.is_before(b, order))
+        proof it_waits_again(again, others, waiting.items(), runs, plan, spacing)
+      }
+      :finished => {}
+      :end_of_check => return measured
     }
   }
 }
@@ -164,9 +164,13 @@ fn run_input<T, E>(
   claim if succeeds { result.0 == index and result.1.size == size }
 
   input = inputs[index]
-  steps = run(input.value, size)
-  if steps < 0 { fail NegativeInputCount { name: input.name, size, steps } }
-  (index, Sample { size, steps })
+  sample = make_run(
+    size,
+    n => run(input.value, n),
+    steps => { fail NegativeInputCount { name: input.name, size, steps } },
+  )
+
+  (index, sample)
 }
 
 pub spec fn has_distinct_names<T>(inputs: [Input<T>]) -> Bool {

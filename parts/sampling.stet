@@ -17,14 +17,6 @@ NegativeCount is Shown {
 type Measured { samples: List<Sample> = [], last_run: Sample? = none, last_total: i128 = 0 }
   where last_total >= 0
 
-// Records the run that was made at the cursor.
-fn Measured.add(edit self, cursor: Cursor, steps: Count) {
-  if cursor.runs > 0 { _ = @samples.pop() }
-  @samples.push(Sample { size: cursor.size, steps: cursor.mean_with(steps) })
-  @last_run = Sample { size: cursor.size, steps }
-  @last_total = cursor.total + steps
-}
-
 // What the last sample would be if any runs that its size lacks had cost nothing.
 fn Measured.least_mean(self, plan: Plan) -> Count {
   claim result == mean_of(@last_total, plan.runs_per_size)
@@ -84,20 +76,52 @@ fn measure<E>(
     invariant measured.samples == samples_after(runs, plan, spacing)
 
     sample = run_once(cursor.size, run)
-    measured.add(cursor, sample.steps)
+    next = measured.record(cursor, sample.steps, edit budget_left, plan, spacing, bound)
     proof last_run_finishes(runs, sample, plan, spacing, bound)
     spec runs = runs + [sample]
-    if sample.steps >= budget_left or cursor.is_last(plan) { return measured }
-    if bound is some(given) and given.violation(sample) is not none { return measured }
-
-    budget_left -= sample.steps
-    cursor = cursor.after(sample.steps, plan, spacing)
+    match next {
+      :run_at(moved) => cursor = moved
+      :finished | :end_of_check => return measured
+    }
   }
 }
 
-// Claims here can only count the calls of this. Those in proved.stet see every call of `run`.
+// What follows a run. A function may be finished while other inputs go on.
+type Next = run_at(Cursor) | finished | end_of_check
+
+// Records the run that was made at the cursor, and pays for it out of the budget. It's inline
+// because a call would nearly double what a check adds to each run.
+inline fn Measured.record(
+  edit self,
+  cursor: Cursor,
+  steps: Count,
+  edit budget_left: Int,
+  plan: Plan,
+  spacing: Spacing,
+  bound: Bound?,
+) -> Next {
+  made = Sample { size: cursor.size, steps }
+  if cursor.runs > 0 { _ = @samples.pop() }
+  @samples.push(Sample { size: cursor.size, steps: cursor.mean_with(steps) })
+  @last_run = made
+  @last_total = cursor.total + steps
+
+  if steps >= budget_left { return :end_of_check }
+  if bound is some(given) and given.violation(made) is not none { return :end_of_check }
+  budget_left -= steps
+  if cursor.is_last(plan) { :finished } else { :run_at(cursor.after(steps, plan, spacing)) }
+}
+
+// Claims here can only count the calls of this, which is why several inputs have `run_input`
+// instead. Those in proved.stet see every call of `run`.
 fn run_once<E>(size: Count, run: fn(Int) -> Int fails E) -> Sample fails E | NegativeCount {
+  make_run(size, run, steps => fail NegativeCount { size, steps })
+}
+
+// Runs the user's code, and has `refuse` fail if the count is below zero. Each kind of check has
+// its own failure for that, and mustn't catch the other's, which may come from the user's code.
+fn make_run<E>(size: Count, run: fn(Int) -> Int fails E, refuse: fn(Int) -> Count fails E) -> Sample
+    fails E {
   steps = run(size)
-  if steps < 0 { fail NegativeCount { size, steps } }
-  Sample { size, steps }
+  Sample { size, steps: if steps >= 0 { steps } else { refuse(steps) } }
 }

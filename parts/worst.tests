@@ -177,6 +177,14 @@ test "an input's own failure passes through, and nothing more is run" {
   expect sizes == [1, 1, 2, 2]
 }
 
+test "the failure of a check inside an input's code passes through as it is" {
+  expect check_inputs(
+    :linear,
+    named(["outer"]),
+    (_, _) => check(:linear, _ => -1).samples.size,
+  ) fails NegativeCount { size: 1, steps: -1 }
+}
+
 fn bound_costs(
   bound: Bound,
   inputs: [Input<Cost>],
