@@ -21,7 +21,8 @@ pub type Verdict =
   | holds(Growth)
   // The counts outgrow the claim. This names the closest curve, if that's steeper than the claim.
   | exceeded(Growth?)
-  // The counts can't tell these two curves apart. The flatter one is first.
+  // These two curves fit about equally well, or the counts leave the claim in doubt, and these lie
+  // on either side of it. The flatter one is first, and may be the claimed one.
   | inconclusive(Growth, Growth)
   // The plan ended before there was enough to compare.
   | too_few_sizes
@@ -37,7 +38,6 @@ fn judge(claimed: Growth, samples: [Sample]) -> Verdict {
   claim if own is :holds(_) or result is not :holds(_) { result == own }
   claim is_well_formed(result, claimed)
   claim (result is :too_few_sizes) == not can_fit(plot(samples))
-  claim if samples.size < 6 { result is :too_few_sizes }
   claim passes_polynomials(result, claimed, samples)
 
   verdict = judge_alone(claimed, samples)
