@@ -105,3 +105,9 @@ test "no quadratic code escapes because its work starts late" (
   expect check(:linear, n => setup + creeping_push_total(n, room), plan).breaks_at is not none
   expect check(:linear, n => setup + windows(n, room).pow(2), plan).breaks_at is not none
 }
+
+// README.md gives this as a limit.
+test "work that starts near the largest size can be taken for an exponential" {
+  report = check(:quadratic, n => n + max(n - 50, 0).pow(2), Plan { max_size: 100 })
+  expect report.verdict == :exceeded(:exponential)
+}

@@ -30,3 +30,9 @@ test "an extra logarithm doesn't pass on a plan that starts at size 2" {
   plan = Plan { first_size: 2, max_size: 1_000 }
   expect check(:linearithmic, n => n * n.bit_width().pow(2), plan).verdict == :exceeded(none)
 }
+
+// README.md gives this as a limit.
+test "a lower term can rule out a true claim on the default plan" {
+  expect "{check(:linearithmic, n => n * ((n - 1) / 64).bit_width())}"
+    == "O(n log n) stops holding at size 5885: the counts pull away from it"
+}
