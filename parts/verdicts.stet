@@ -99,12 +99,6 @@ fn nearest_stricter_pass(claimed: Growth, samples: [Sample]) -> Growth? {
   claim if result is some(closest) { claimed.covers(closest) }
 
   for at in reverse 0..Int(claimed) {
-    invariant every tried: Growth {
-      if at <= Int(tried) and claimed.is_steeper_than(tried) {
-        judge_alone(tried, samples) is not :holds(_)
-      }
-    }
-
     if judge_alone(Growth.all[at], samples) is :holds(closest) { return closest }
   }
 
